@@ -1,0 +1,60 @@
+// The two teams, their rosters, and the five players that each has on court.
+
+pub table Side | letter: Str {
+  home         | "h"
+  visitors     | "v"
+}
+
+pub fn Side.other(self) -> Side {
+  match self {
+    :home => :visitors
+    :visitors => :home
+  }
+}
+
+// One value for each team.
+pub data Both<T> { home: T, visitors: T }
+
+pub fn Both.of(self, side: Side) -> edit T {
+  match side {
+    :home => @home
+    :visitors => @visitors
+  }
+}
+
+// A jersey number is kept as its digits, because 0 and 00 are different players.
+pub type Jersey = Text
+
+pub fn is_jersey(text: Str) -> Bool { not text.is_empty() and text.bytes.all(c => c.is_digit()) }
+
+// The numbers are sorted, so that the same five are equal in whatever order they came on.
+pub type Lineup { pub readonly jerseys: List<Jersey> }
+
+// Returns none unless these are five different numbers.
+pub fn Lineup.of(jerseys: [Jersey]) -> Lineup? {
+  sorted = jerseys.sorted()
+  if sorted.size != 5 or sorted.any(jersey => sorted.count(other => other == jersey) > 1) {
+    return none
+  }
+
+  Lineup { jerseys: sorted }
+}
+
+pub fn Lineup.has(self, jersey: Jersey) -> Bool { @jerseys.has(jersey) }
+
+// `players` gives each number's name, which may be empty, in the order that they were listed.
+pub data Roster { name: Text, players: Map<Jersey, Text> = Map() }
+
+// Returns the first five players listed, or none if there are fewer.
+pub fn Roster.starters(self) -> Lineup? { Lineup.of(@players.keys().first_items(5)) }
+
+pub fn Roster.player_label(self, jersey: Jersey) -> Text {
+  name = @players.get(jersey) else panic("a play only names players on the roster")
+  if name.is_empty() { "#{jersey}" } else { "{name} #{jersey}" }
+}
+
+expect Lineup.of(["1", "2", "3", "0", "00"]) == Lineup.of(["00", "3", "2", "1", "0"])
+expect Lineup.of(["1", "2", "3", "0", "00"]) is not none
+expect Lineup.of(["1", "2", "3", "4", "1"]) is none
+expect Lineup.of(["1", "2", "3", "4"]) is none
+expect Lineup.of(["1", "2", "3", "4", "5", "6"]) is none
