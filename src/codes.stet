@@ -1,0 +1,95 @@
+// Reads one of the analyst's codes, knowing nothing about the state of the game.
+import scan
+import ./teams { Jersey, Side }
+
+pub type ShotValue = Int where 2 <= it <= 3
+pub type Outcome = made(assist: Jersey?) | missed(block: Jersey?)
+pub data Shot { shooter: Jersey, value: ShotValue, outcome: Outcome }
+pub data Turnover { by: Jersey?, steal: Jersey? }
+
+// What one team did. Where the player who did it is optional, none means the team as a whole.
+pub type Action = shot(Shot) | rebound(Jersey?) | turnover(Turnover) | jump_ball(Jersey?)
+
+// `side` is the team that acted, if a team letter anywhere in the code gives that away.
+pub data Code { side: Side?, action: Action }
+
+pub table CodeError | message: Str {
+  unknown           | "this isn't a code"
+  bad_shot_value    | "a shot is worth 2 or 3"
+  letters_disagree  | "its team letters contradict each other"
+  same_player_twice | "it needs two different players"
+}
+
+pub fn parse(word: Str) -> Code {
+  lowered = word.lower_ascii()
+  var reader = Reader { scanner: scan.new(lowered), side: none }
+  action = reader.action()
+  if not reader.scanner.is_at_end() { fail CodeError.unknown }
+  Code { side: reader.side, action }
+}
+
+const digits = ascii_set("0123456789")
+
+// How a player in a code stands to the team that acted.
+type Role = own | opposing
+
+type Reader { scanner: scan.Scanner, side: Side? }
+
+fn Reader.action(edit self) -> Action {
+  if @scanner.eat("r") { return :rebound(@optional_player(:own)) }
+  if @scanner.eat("j") { return :jump_ball(@optional_player(:own)) }
+
+  actor = @optional_player(:own)
+  if @scanner.eat("+") { return @shot(actor, is_made: true) }
+  if @scanner.eat("m") { return @shot(actor, is_made: false) }
+  if @scanner.eat("t") {
+    return :turnover(Turnover { by: actor, steal: @player_after("s", :opposing) })
+  }
+
+  fail CodeError.unknown
+}
+
+fn Reader.shot(edit self, actor: Jersey?, is_made: Bool) -> Action {
+  shooter = actor else fail CodeError.unknown
+  value: ShotValue = match @scanner.eat_while(digits) {
+    "2" => 2
+    "3" => 3
+    else => fail CodeError.bad_shot_value
+  }
+
+  if not is_made {
+    return :shot(Shot { shooter, value, outcome: :missed(@player_after("b", :opposing)) })
+  }
+
+  assist = @player_after("a", :own)
+  if assist == shooter { fail CodeError.same_player_twice }
+  :shot(Shot { shooter, value, outcome: :made(assist) })
+}
+
+// Reads a team letter and a number, either of which may be left out.
+fn Reader.optional_player(edit self, role: Role) -> Jersey? {
+  if @team_letter() is some(named) {
+    acting = if role == :own { named } else { named.other() }
+    if @side == acting.other() { fail CodeError.letters_disagree }
+    @side = acting
+  }
+
+  number = @scanner.eat_while(digits)
+  if number.is_empty() { none } else { number }
+}
+
+fn Reader.player(edit self, role: Role) -> Jersey {
+  @optional_player(role) else fail CodeError.unknown
+}
+
+fn Reader.player_after(edit self, marker: Str, role: Role) -> Jersey? {
+  if @scanner.eat(marker) { @player(role) } else { none }
+}
+
+fn Reader.team_letter(edit self) -> Side? {
+  for side in Side.all {
+    if @scanner.eat(side.letter) { return side }
+  }
+
+  none
+}

@@ -1,0 +1,32 @@
+test "the spec's three codes" {
+  expect parse("23m3")
+    == Code { side: none, action: :shot(Shot { shooter: "23", value: 3, outcome: :missed(none) }) }
+  expect parse("r11") == Code { side: none, action: :rebound("11") }
+  expect parse("11+2a4")
+    == Code { side: none, action: :shot(Shot { shooter: "11", value: 2, outcome: :made("4") }) }
+}
+
+expect parse("00m2b0").action == :shot(Shot { shooter: "00", value: 2, outcome: :missed("0") })
+expect parse("4ts5").action == :turnover(Turnover { by: "4", steal: "5" })
+expect parse("t").action == :turnover(Turnover { by: none, steal: none })
+expect parse("rv") == Code { side: :visitors, action: :rebound(none) }
+expect parse("jh5") == Code { side: :home, action: :jump_ball("5") }
+expect parse("H11+2A4") == parse("h11+2a4")
+
+test "a letter on any of a code's players gives the team that acted" {
+  expect parse(each("h11+2a4", "11+2ah4", "h11+2ah4", "11m2bv4", "11tsv4")).side == :home
+}
+
+test "a code with a part missing or left over is refused" {
+  expect parse(
+    each("", "23", "+2", "23+2a", "23+2ah", "23m2a4", "23+2b4", "r11x", "é")
+  ) fails :unknown
+}
+
+test "a shot needs its value" {
+  expect parse(each("23+", "23+4", "23m23")) fails :bad_shot_value
+}
+
+expect parse("h11+2av4") fails :letters_disagree
+expect parse("h11m2bh4") fails :letters_disagree
+expect parse("11+2a11") fails :same_player_twice
