@@ -1,0 +1,106 @@
+// The state of play, which decides whose play a code is.
+//
+// Every code is about one team's action, and its other players are that team's or the opponents'.
+// So a code has just two readings. Each is tested against the state, and exactly one has to fit.
+import ./codes { Action, Code, Shot }
+import ./plays { Event, Play, Rebound }
+import ./teams { Both, Jersey, Lineup, Side }
+
+pub type Ball =
+  | unclaimed  // nobody has had it yet in this period
+  | held(Side)
+  | loose(shot_by: Side)  // a shot has missed, and nobody has the rebound yet
+
+pub type Court { pub readonly lineups: Both<Lineup>, pub readonly ball: Ball }
+
+pub fn Court.new(starters: Both<Lineup>) -> Court { Court { lineups: starters, ball: :unclaimed } }
+
+// Why one team can't have made a play.
+pub type Objection = not_on_court(Side, Jersey) | has_ball(Side) | rebound_due | nothing_to_rebound
+
+pub type Refusal =
+  | impossible(Objection)  // the code names its team, which can't have made the play
+  | fits_neither(Both<Objection>)
+  | fits_both(Both<Play>)
+
+// Works out whose play this is, and moves the game on. A refused code changes nothing.
+pub fn Court.play(edit self, code: Code) -> Play {
+  play = @expand(@acting_side(code), code.action)
+  @apply(play)
+  play
+}
+
+fn Court.acting_side(self, code: Code) -> Side {
+  if code.side is some(side) {
+    if @objection(side, code.action) is some(objection) { fail Refusal.impossible(objection) }
+    return side
+  }
+
+  match (@objection(:home, code.action), @objection(:visitors, code.action)) {
+    (none, some(_)) => :home
+    (some(_), none) => :visitors
+    (some(home), some(visitors)) => fail Refusal.fits_neither(Both { home, visitors })
+    (none, none) => fail Refusal.fits_both(Both {
+      home: @expand(:home, code.action),
+      visitors: @expand(:visitors, code.action),
+    })
+  }
+}
+
+// Returns none if this team could have done this now.
+fn Court.objection(self, side: Side, action: Action) -> Objection? {
+  @player_objection(side, action) else @ball_objection(side, action)
+}
+
+fn Court.player_objection(self, side: Side, action: Action) -> Objection? {
+  match action {
+    :shot(shot) => @absence(side, shot.shooter) else match shot.outcome {
+      :made(assist) => @absence(side, assist)
+      :missed(block) => @absence(side.other(), block)
+    }
+    :turnover(turnover) => @absence(side, turnover.by) else @absence(side.other(), turnover.steal)
+    :rebound(by) | :jump_ball(by) => @absence(side, by)
+  }
+}
+
+fn Court.absence(self, side: Side, player: Jersey?) -> Objection? {
+  jersey = try player
+  if @lineups.of(side).has(jersey) { none } else { :not_on_court(side, jersey) }
+}
+
+fn Court.ball_objection(self, side: Side, action: Action) -> Objection? {
+  match action {
+    :shot(_) | :turnover(_) => @ball.objection_to_using(side)
+    :rebound(_) => if @ball is :loose(_) { none } else { :nothing_to_rebound }
+    :jump_ball(_) => none
+  }
+}
+
+fn Ball.objection_to_using(self, side: Side) -> Objection? {
+  match self {
+    :unclaimed => none
+    :held(holder) => if holder == side { none } else { :has_ball(holder) }
+    :loose(_) => :rebound_due
+  }
+}
+
+// Fills in what the code left out. There must be no objection to it.
+fn Court.expand(self, side: Side, action: Action) -> Play {
+  event: Event = match action {
+    :shot(shot) => :shot(shot)
+    :rebound(by) => :rebound(Rebound { by, is_offensive: @ball == :loose(side) })
+    :turnover(turnover) => :turnover(turnover)
+    :jump_ball(by) => :jump_ball(by)
+  }
+
+  Play { side, event, lineups: @lineups }
+}
+
+fn Court.apply(edit self, play: Play) {
+  side = play.side
+  match play.event {
+    :shot(shot) => @ball = if shot.outcome is :made(_) { :held(side.other()) } else { :loose(side) }
+    :rebound(_) | :jump_ball(_) => @ball = :held(side)
+    :turnover(_) => @ball = :held(side.other())
+  }
+}

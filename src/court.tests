@@ -1,0 +1,60 @@
+import ./codes
+
+// Both teams have a 23 and an 11 on court. The home team's other numbers are 1, 2 and 4, and the
+// visitors' are 5, 6 and 7.
+fn new_court() -> Court {
+  Court(Both { home: lineup("23 11 1 2 4"), visitors: lineup("23 11 5 6 7") })
+}
+
+fn lineup(numbers: Str) -> Lineup {
+  Lineup.of(numbers.words().map(word => "{word}")) else panic("a test lists five numbers")
+}
+
+fn follow(text: Str) -> List<Play> {
+  var court = new_court()
+  text.words().map(word => court.play(codes.parse(word)))
+}
+
+fn explicit(text: Str) -> Text { follow(text).map(play => play.explicit_code()).join(" ") }
+
+test "the ball decides whose shot or turnover it is" {
+  expect explicit("jv 23+2 23+3 23t 23ts11 t 11m2b23")
+    == "jv v23+2 h23+3 v23t h23tsv11 vt h11m2bv23"
+}
+
+test "with no jump ball, a play that only one team could make says who has the ball" {
+  expect explicit("5+2 23+2") == "v5+2 h23+2"
+  expect explicit("23+2a4 23+2") == "h23+2ah4 v23+2"
+  expect explicit("23m2b4") == "v23m2bh4"
+  expect explicit("23ts5") == "h23tsv5"
+  expect explicit("23+2") fails Refusal.fits_both(_)
+}
+
+test "either team can rebound, so a shared number needs its letter" {
+  expect explicit("jh 23m3 r11") fails Refusal.fits_both(_)
+  expect explicit("jh 23m3 r") fails Refusal.fits_both(_)
+  expect explicit("jh 23m3 rh11 11+2a4") == "jh h23m3 rh11 h11+2ah4"
+  expect explicit("jh 23m3 r5 11+2") == "jh h23m3 rv5 v11+2"
+}
+
+test "a rebound is offensive if the team that shot gets it" {
+  expect follow("1m2 r2")[1].event == :rebound(Rebound { by: "2", is_offensive: true })
+  expect follow("1m2 rv")[1].event == :rebound(Rebound { by: none, is_offensive: false })
+}
+
+test "a jump ball settles a held ball or a loose one" {
+  expect explicit("jh j5 23m2 j1 23+2") == "jh jv5 v23m2 jh1 h23+2"
+}
+
+test "a play that the state rules out is refused, even with a team letter" {
+  expect explicit("jh v5+2") fails Refusal.impossible(:has_ball(:home))
+  expect explicit("1+2 h1t") fails Refusal.impossible(:has_ball(:visitors))
+  expect explicit("1m2 h1+2") fails Refusal.impossible(:rebound_due)
+  expect explicit("1+2 rv5") fails Refusal.impossible(:nothing_to_rebound)
+  expect explicit("h1+2a5") fails Refusal.impossible(:not_on_court(:home, "5"))
+  expect explicit("h1m2b2") fails Refusal.impossible(:not_on_court(:visitors, "2"))
+  expect explicit("jh 5+2") fails Refusal.fits_neither(Both {
+    home: :not_on_court(:home, "5"),
+    visitors: :has_ball(:home),
+  })
+}

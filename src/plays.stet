@@ -1,0 +1,37 @@
+// A play with everything that the analyst left out filled in, and its explicit code.
+import ./codes { Shot, Turnover }
+import ./teams { Both, Jersey, Lineup, Side }
+
+pub data Rebound { by: Jersey?, is_offensive: Bool }
+
+pub type Event = shot(Shot) | rebound(Rebound) | turnover(Turnover) | jump_ball(Jersey?)
+
+// `side` is the team that acted, and `lineups` are the players who are credited with the play.
+pub data Play { side: Side, event: Event, lineups: Both<Lineup> }
+
+// Returns the code with a team letter on every number.
+pub fn Play.explicit_code(self) -> Text {
+  own = @side
+  opposing = @side.other()
+  match @event {
+    :shot(shot) => {
+      shooter = player(own, shot.shooter)
+      match shot.outcome {
+        :made(assist) => "{shooter}+{shot.value}{marked("a", own, assist)}"
+        :missed(block) => "{shooter}m{shot.value}{marked("b", opposing, block)}"
+      }
+    }
+    :rebound(rebound) => "r{player(own, rebound.by)}"
+    :turnover(turnover) => "{player(own, turnover.by)}t{marked("s", opposing, turnover.steal)}"
+    :jump_ball(by) => "j{player(own, by)}"
+  }
+}
+
+fn player(side: Side, jersey: Jersey?) -> Text {
+  if jersey is some(number) { "{side.letter}{number}" } else { side.letter }
+}
+
+// Writes a part of a code that's left out if there's no such player.
+fn marked(marker: Str, side: Side, jersey: Jersey?) -> Text {
+  if jersey is none { "" } else { "{marker}{player(side, jersey)}" }
+}
