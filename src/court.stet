@@ -15,6 +15,8 @@ pub type Court { pub readonly lineups: Both<Lineup>, pub readonly ball: Ball }
 
 pub fn Court.new(starters: Both<Lineup>) -> Court { Court { lineups: starters, ball: :unclaimed } }
 
+pub fn Court.start_period(edit self) { @ball = :unclaimed }
+
 // Why one team can't have made a play.
 pub type Objection = not_on_court(Side, Jersey) | has_ball(Side) | rebound_due | nothing_to_rebound
 

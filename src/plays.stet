@@ -9,6 +9,17 @@ pub type Event = shot(Shot) | rebound(Rebound) | turnover(Turnover) | jump_ball(
 // `side` is the team that acted, and `lineups` are the players who are credited with the play.
 pub data Play { side: Side, event: Event, lineups: Both<Lineup> }
 
+pub type Points = Int where 1 <= it <= 3
+pub data Basket { scorer: Jersey, points: Points }
+
+// Returns what the play scored for the team that acted.
+pub fn Play.basket(self) -> Basket? {
+  match @event {
+    :shot(Shot { shooter, value, outcome: :made(_) }) => Basket { scorer: shooter, points: value }
+    else => none
+  }
+}
+
 // Returns the code with a team letter on every number.
 pub fn Play.explicit_code(self) -> Text {
   own = @side

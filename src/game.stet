@@ -1,0 +1,115 @@
+// Reads a game file: the rosters, and then the codes and marks of each period.
+import ./codes
+import ./court { Court, Objection, Refusal }
+import ./marks { Mark }
+import ./plays { Play }
+import ./rosters { RosterReader }
+import ./teams { Both, Lineup, Roster }
+
+pub data Period { entries: List<Entry> = [] }
+pub type Entry = play(Play)
+
+pub type Game {
+  pub readonly rosters: Both<Roster>,
+  pub readonly periods: List<Period>,
+  court: Court,
+}
+
+// The first mistake in a file. The message begins with where it is.
+pub data Mistake { message: Text }
+
+pub fn read(text: Str) -> Game {
+  lines = text.lines()
+  first_period = lines.find_where(line => starts_period(line)) else lines.size
+  var game = Game(read_rosters(lines[..first_period]))
+  for line_index in first_period..lines.size {
+    for word_index, word in words_of(lines[line_index]) {
+      game.add(word) catch e {
+        reason = match e {
+          codes.CodeError(error) => "{error.message}"
+          marks.MarkError(error) => error.message()
+          Refusal(refusal) => refusal_message(refusal, game.rosters)
+        }
+
+        fail Mistake { message: "line {line_index + 1}, code {word_index + 1} ({word}): {reason}" }
+      }
+    }
+  }
+
+  game
+}
+
+// A comment runs from # to the end of its line.
+fn words_of(line: Str) -> List<Str> { line.cut('#').0.words().list() }
+
+fn starts_period(line: Str) -> Bool {
+  words_of(line).first() is some(word) and marks.parse(word) is some(:period(_))
+}
+
+fn read_rosters(lines: [Str]) -> Both<Roster> {
+  var reader = RosterReader()
+  for index, line in lines {
+    reader.add_line(words_of(line)) catch e {
+      fail Mistake { message: "line {index + 1}: {e.message()}" }
+    }
+  }
+
+  reader.finish() catch e { fail Mistake { message: e.message() } }
+}
+
+fn Game.new(take rosters: Both<Roster>) -> Game {
+  court = Court(Both { home: starters(rosters.home), visitors: starters(rosters.visitors) })
+  Game { rosters, periods: [], court }
+}
+
+fn starters(roster: Roster) -> Lineup {
+  roster.starters() else panic("a roster that was read has five players")
+}
+
+fn Game.add(edit self, word: Str) {
+  if marks.parse(word) is some(mark) {
+    @add_mark(mark)
+  } else {
+    play = @court.play(codes.parse(word))
+    @record(:play(play))
+  }
+}
+
+fn Game.add_mark(edit self, mark: Mark) {
+  match mark {
+    :period(number) => {
+      expected = @periods.size + 1
+      if number != expected { fail marks.MarkError.wrong_period(expected) }
+      @court.start_period()
+      @periods.push(Period {})
+    }
+  }
+}
+
+fn Game.record(edit self, take entry: Entry) {
+  edit period = @periods.last() else panic("the first word after the rosters starts a period")
+  period.entries.push(entry)
+}
+
+fn refusal_message(refusal: Refusal, rosters: Both<Roster>) -> Text {
+  match refusal {
+    :impossible(objection) => objection_message(objection, rosters)
+    :fits_neither(Both { home, visitors }) if home == visitors => objection_message(home, rosters)
+    :fits_neither(Both { home, visitors }) =>
+      "{objection_message(home, rosters)}, and {objection_message(visitors, rosters)}"
+    :fits_both(Both { home, visitors }) => {
+      home_code = "{home.explicit_code()} for {rosters.home.name}"
+      visitors_code = "{visitors.explicit_code()} for {rosters.visitors.name}"
+      "it could be either team, so write {home_code} or {visitors_code}"
+    }
+  }
+}
+
+fn objection_message(objection: Objection, rosters: Both<Roster>) -> Text {
+  match objection {
+    :not_on_court(side, jersey) => "{jersey} isn't on court for {rosters.of(side).name}"
+    :has_ball(side) => "the ball is with {rosters.of(side).name}"
+    :rebound_due => "the last miss has no rebound yet"
+    :nothing_to_rebound => "there's no miss to rebound"
+  }
+}

@@ -1,0 +1,33 @@
+import ./samples { sample_rosters }
+
+// Returns what's wrong with a game that has these codes, which start on line 17.
+fn mistake_in(text: Str) -> Text {
+  _ = read(sample_rosters + text) catch mistake { return mistake.message }
+  "no mistake"
+}
+
+test "a mistake is reported with its place and its reason" {
+  expect mistake_in("q1 jh\n23m3 r11")
+    == "line 18, code 2 (r11): it could be either team, so write rh11 for Hawks or rv11 for Owls"
+  expect mistake_in("q1 jh 5+2")
+    == "line 17, code 3 (5+2): 5 isn't on court for Hawks, and the ball is with Hawks"
+  expect mistake_in("q1 1m2 23+2") == "line 17, code 3 (23+2): the last miss has no rebound yet"
+  expect mistake_in("q1 rh1") == "line 17, code 2 (rh1): there's no miss to rebound"
+  expect mistake_in("q1 1+5") == "line 17, code 2 (1+5): a shot is worth 2 or 3"
+  expect mistake_in("4 Again") == "line 17: this team already has a number 4"
+  expect read("") fails Mistake { message: "there's no \"home\" roster" }
+}
+
+test "periods come in order, and each starts with nobody holding the ball" {
+  expect mistake_in("q2") == "line 17, code 1 (q2): the next period is q1"
+  expect mistake_in("q1 q1") == "line 17, code 2 (q1): the next period is q2"
+  expect mistake_in("q1 1+2 q2 1m2 q3 5+2 q4 q5") == "no mistake"
+  expect mistake_in("q1 1m2 q2 r1") != "no mistake"
+}
+
+test "comments, blank lines and Windows line endings are skipped" {
+  game = read("# Final\r\n\r\n{sample_rosters}q1 # tip-off\r\n\r\n\t1+2#nice 1+2\r\n")
+  expect game.periods[0].entries.size == 1
+}
+
+test "rosters alone are a game that hasn't started" { expect read(sample_rosters).periods == [] }

@@ -1,0 +1,74 @@
+// The play-by-play, in words.
+import unicode
+import ./codes { Shot, Turnover }
+import ./game { Game, Period }
+import ./plays { Play, Rebound }
+import ./teams { Both, Jersey, Roster }
+
+pub fn report(game: Game) -> Text {
+  var text = "{game.rosters.home.name} (home) against {game.rosters.visitors.name}\n"
+  var score = Both { home: 0, visitors: 0 }
+  for index, period in game.periods {
+    text.add("\nPeriod {index + 1}\n")
+    text.add(period_table(period, game.rosters, edit score))
+  }
+
+  text
+}
+
+fn period_table(period: Period, rosters: Both<Roster>, edit score: Both<Int>) -> Text {
+  var rows: List<List<Text>> = [["Score", "Team", "Play"]]
+  for entry in period.entries {
+    match entry {
+      :play(play) => {
+        var new_score = ""
+        if play.basket() is some(basket) {
+          score.of(play.side) += basket.points
+          new_score = "{score.home}-{score.visitors}"
+        }
+
+        rows.push([new_score, rosters.of(play.side).name, describe(play, rosters)])
+      }
+    }
+  }
+
+  unicode.format_table(rows, [])
+}
+
+fn describe(play: Play, rosters: Both<Roster>) -> Text {
+  own = rosters.of(play.side)
+  opposing = rosters.of(play.side.other())
+  match play.event {
+    :shot(shot) => describe_shot(shot, own, opposing)
+    :rebound(rebound) => describe_rebound(rebound, own)
+    :turnover(turnover) => describe_turnover(turnover, own, opposing)
+    :jump_ball(some(by)) => "{own.player_label(by)} gets the jump ball"
+    :jump_ball(none) => "Jump ball won"
+  }
+}
+
+fn describe_shot(shot: Shot, own: Roster, opposing: Roster) -> Text {
+  shooter = own.player_label(shot.shooter)
+  value = if shot.value == 3 { "three" } else { "two" }
+  match shot.outcome {
+    :made(assist) => "{shooter} makes a {value}{mention(", assisted by", own, assist)}"
+    :missed(block) => "{shooter} misses a {value}{mention(", blocked by", opposing, block)}"
+  }
+}
+
+fn describe_rebound(rebound: Rebound, own: Roster) -> Text {
+  kind = if rebound.is_offensive { "offensive" } else { "defensive" }
+  by = rebound.by else return "Team rebound, {kind}"
+  "{own.player_label(by)} gets the {kind} rebound"
+}
+
+fn describe_turnover(turnover: Turnover, own: Roster, opposing: Roster) -> Text {
+  steal = mention(", stolen by", opposing, turnover.steal)
+  by = turnover.by else return "Team turnover{steal}"
+  "{own.player_label(by)} turns the ball over{steal}"
+}
+
+// Writes a phrase that's left out if there's no such player.
+fn mention(lead_in: Str, roster: Roster, player: Jersey?) -> Text {
+  if player is some(jersey) { "{lead_in} {roster.player_label(jersey)}" } else { "" }
+}

@@ -1,0 +1,18 @@
+import ./game
+import ./samples { sample_rosters }
+
+// Returns the description of the last of these plays.
+fn last_described(codes: Str) -> Text {
+  account = game.read("{sample_rosters}q1 {codes}")
+  some(:play(play)) = account.periods[0].entries.last() else panic("a test ends with a play")
+  describe(play, account.rosters)
+}
+
+expect last_described("1+3") == "Lin #1 makes a three"
+expect last_described("1m2b23") == "Lin #1 misses a two, blocked by Berg #23"
+expect last_described("1m2 r5") == "Tanaka #5 gets the defensive rebound"
+expect last_described("1m2 rh") == "Team rebound, offensive"
+expect last_described("5ts11") == "Tanaka #5 turns the ball over, stolen by Reyes #11"
+expect last_described("jh t") == "Team turnover"
+expect last_described("j5") == "Tanaka #5 gets the jump ball"
+expect last_described("jv") == "Jump ball won"

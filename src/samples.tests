@@ -1,0 +1,22 @@
+// What the tests of several modules share.
+
+// Both teams start with a 23 and an 11, and both have a 30 on the bench. This takes 16 lines.
+pub const sample_rosters = """
+  home Hawks
+  23 Okafor
+  11 Reyes
+  1 Lin
+  2 Novak
+  4 Diaz
+  3 Shaw
+  30 Amari
+  visitors Owls
+  23 Berg
+  11 Cole
+  5 Tanaka
+  6 Moss
+  7 Petit
+  4 Quinn
+  30 Weber
+
+  """
