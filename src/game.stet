@@ -1,18 +1,19 @@
 // Reads a game file: the rosters, and then the codes and marks of each period.
 import ./codes
 import ./court { Court, Objection, Refusal }
-import ./marks { Mark }
+import ./marks { Mark, TimeLeft }
 import ./plays { Play }
 import ./rosters { RosterReader }
 import ./teams { Both, Lineup, Roster }
 
 pub data Period { entries: List<Entry> = [] }
-pub type Entry = play(Play)
+pub type Entry = play(Play) | clock(TimeLeft)
 
 pub type Game {
   pub readonly rosters: Both<Roster>,
   pub readonly periods: List<Period>,
   court: Court,
+  clock: TimeLeft? = none,  // the latest mark in this period
 }
 
 // The first mistake in a file. The message begins with where it is.
@@ -43,7 +44,7 @@ pub fn read(text: Str) -> Game {
 fn words_of(line: Str) -> List<Str> { line.cut('#').0.words().list() }
 
 fn starts_period(line: Str) -> Bool {
-  words_of(line).first() is some(word) and marks.parse(word) is some(:period(_))
+  words_of(line).first() is some(word) and marks.period_number(word) is not none
 }
 
 fn read_rosters(lines: [Str]) -> Both<Roster> {
@@ -82,6 +83,12 @@ fn Game.add_mark(edit self, mark: Mark) {
       if number != expected { fail marks.MarkError.wrong_period(expected) }
       @court.start_period()
       @periods.push(Period {})
+      @clock = none
+    }
+    :clock(time) => {
+      if @clock is some(earlier) and time > earlier { fail marks.MarkError.clock_went_up(earlier) }
+      @clock = time
+      @record(:clock(time))
     }
   }
 }

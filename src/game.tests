@@ -31,3 +31,10 @@ test "comments, blank lines and Windows line endings are skipped" {
 }
 
 test "rosters alone are a game that hasn't started" { expect read(sample_rosters).periods == [] }
+
+test "the clock only runs down within a period" {
+  expect mistake_in("q1 @10:00 @9:59 @9:59 @0:00.1 @0:00 q2 @10:00") == "no mistake"
+  expect mistake_in("q1 @0:03.4 @0:03.5")
+    == "line 17, code 3 (@0:03.5): the clock was already down to 0:03.4 in this period"
+  expect mistake_in("q1 @9:59 @10:00") != "no mistake"
+}

@@ -4,7 +4,7 @@ import ./samples { sample_rosters }
 
 // Runs a test's commands on a machine that has a short game in the file "game".
 fn with_tool(scene: fn()) {
-  game_file = "{sample_rosters}q1 jh 23m3 rh11 11+2a4\nq2 5+3\n"
+  game_file = "{sample_rosters}q1 @10:00 jh 23m3 rh11 @9:41 11+2a4\nq2 5+3\n"
   scenarios.run(main, autostart: false, files: [("game", game_file)], scene)
 }
 
@@ -12,15 +12,15 @@ const expected_plays = """
   Hawks (home) against Owls
 
   Period 1
-  Score  Team   Play
-         Hawks  Jump ball won
-         Hawks  Okafor #23 misses a three
-         Hawks  Reyes #11 gets the offensive rebound
-  2-0    Hawks  Reyes #11 makes a two, assisted by Diaz #4
+  Clock  Score  Team   Play
+  10:00         Hawks  Jump ball won
+                Hawks  Okafor #23 misses a three
+                Hawks  Reyes #11 gets the offensive rebound
+  9:41   2-0    Hawks  Reyes #11 makes a two, assisted by Diaz #4
 
   Period 2
-  Score  Team  Play
-  2-3    Owls  Tanaka #5 makes a three
+  Clock  Score  Team  Play
+         2-3    Owls  Tanaka #5 makes a three
 
   """
 

@@ -17,9 +17,11 @@ pub fn report(game: Game) -> Text {
 }
 
 fn period_table(period: Period, rosters: Both<Roster>, edit score: Both<Int>) -> Text {
-  var rows: List<List<Text>> = [["Score", "Team", "Play"]]
+  var rows: List<List<Text>> = [["Clock", "Score", "Team", "Play"]]
+  var clock = ""  // A mark is shown beside the play that follows it.
   for entry in period.entries {
     match entry {
+      :clock(time) => clock = time.text()
       :play(play) => {
         var new_score = ""
         if play.basket() is some(basket) {
@@ -27,7 +29,8 @@ fn period_table(period: Period, rosters: Both<Roster>, edit score: Both<Int>) ->
           new_score = "{score.home}-{score.visitors}"
         }
 
-        rows.push([new_score, rosters.of(play.side).name, describe(play, rosters)])
+        rows.push([clock, new_score, rosters.of(play.side).name, describe(play, rosters)])
+        clock = ""
       }
     }
   }
