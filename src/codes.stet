@@ -1,14 +1,21 @@
 // Reads one of the analyst's codes, knowing nothing about the state of the game.
 import scan
-import ./teams { Jersey, Side }
+import ./teams { Jersey, Lineup, Side }
 
 pub type ShotValue = Int where 2 <= it <= 3
 pub type Outcome = made(assist: Jersey?) | missed(block: Jersey?)
 pub data Shot { shooter: Jersey, value: ShotValue, outcome: Outcome }
 pub data Turnover { by: Jersey?, steal: Jersey? }
+pub data Substitution { entering: Jersey, leaving: Jersey }
 
 // What one team did. Where the player who did it is optional, none means the team as a whole.
-pub type Action = shot(Shot) | rebound(Jersey?) | turnover(Turnover) | jump_ball(Jersey?)
+pub type Action =
+  | shot(Shot)
+  | rebound(Jersey?)
+  | turnover(Turnover)
+  | jump_ball(Jersey?)
+  | substitution(Substitution)
+  | new_lineup(Lineup)
 
 // `side` is the team that acted, if a team letter anywhere in the code gives that away.
 pub data Code { side: Side?, action: Action }
@@ -18,6 +25,7 @@ pub table CodeError | message: Str {
   bad_shot_value    | "a shot is worth 2 or 3"
   letters_disagree  | "its team letters contradict each other"
   same_player_twice | "it needs two different players"
+  bad_lineup        | "a lineup is five different numbers"
 }
 
 pub fn parse(word: Str) -> Code {
@@ -42,6 +50,8 @@ fn Reader.action(edit self) -> Action {
   actor = @optional_player(:own)
   if @scanner.eat("+") { return @shot(actor, is_made: true) }
   if @scanner.eat("m") { return @shot(actor, is_made: false) }
+  if @scanner.eat("/") { return @substitution(actor) }
+  if actor is none and @scanner.eat("=") { return @new_lineup() }
   if @scanner.eat("t") {
     return :turnover(Turnover { by: actor, steal: @player_after("s", :opposing) })
   }
@@ -64,6 +74,19 @@ fn Reader.shot(edit self, actor: Jersey?, is_made: Bool) -> Action {
   assist = @player_after("a", :own)
   if assist == shooter { fail CodeError.same_player_twice }
   :shot(Shot { shooter, value, outcome: :made(assist) })
+}
+
+fn Reader.substitution(edit self, actor: Jersey?) -> Action {
+  entering = actor else fail CodeError.unknown
+  leaving = @player(:own)
+  if entering == leaving { fail CodeError.same_player_twice }
+  :substitution(Substitution { entering, leaving })
+}
+
+fn Reader.new_lineup(edit self) -> Action {
+  var jerseys: List<Jersey> = [@player(:own)]
+  while @scanner.eat(",") { jerseys.push(@player(:own)) }
+  :new_lineup(Lineup.of(jerseys) else fail CodeError.bad_lineup)
 }
 
 // Reads a team letter and a number, either of which may be left out.

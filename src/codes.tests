@@ -30,3 +30,11 @@ test "a shot needs its value" {
 expect parse("h11+2av4") fails :letters_disagree
 expect parse("h11m2bh4") fails :letters_disagree
 expect parse("11+2a11") fails :same_player_twice
+
+expect parse("3/4").action == :substitution(Substitution { entering: "3", leaving: "4" })
+expect parse("3/3") fails :same_player_twice
+expect parse("/3") fails :unknown
+expect parse("v=5,4,3,2,1") == parse("v=1,2,3,4,5")
+expect parse("v=1,2,3,4") fails :bad_lineup
+expect parse("v=1,2,3,4,4") fails :bad_lineup
+expect parse("v=1,2,3,4,h5") fails :letters_disagree

@@ -4,21 +4,38 @@
 // So a code has just two readings. Each is tested against the state, and exactly one has to fit.
 import ./codes { Action, Code, Shot }
 import ./plays { Event, Play, Rebound }
-import ./teams { Both, Jersey, Lineup, Side }
+import ./teams { Both, Jersey, Lineup, Roster, Side }
 
 pub type Ball =
   | unclaimed  // nobody has had it yet in this period
   | held(Side)
   | loose(shot_by: Side)  // a shot has missed, and nobody has the rebound yet
 
-pub type Court { pub readonly lineups: Both<Lineup>, pub readonly ball: Ball }
+pub type Court {
+  pub readonly rosters: Both<Roster>,
+  lineups: Both<Lineup>,
+  ball: Ball = :unclaimed,
+}
 
-pub fn Court.new(starters: Both<Lineup>) -> Court { Court { lineups: starters, ball: :unclaimed } }
+pub fn Court.new(take rosters: Both<Roster>) -> Court {
+  lineups = Both { home: starters(rosters.home), visitors: starters(rosters.visitors) }
+  Court { rosters, lineups }
+}
+
+fn starters(roster: Roster) -> Lineup {
+  roster.starters() else panic("a roster that was read has five players")
+}
 
 pub fn Court.start_period(edit self) { @ball = :unclaimed }
 
 // Why one team can't have made a play.
-pub type Objection = not_on_court(Side, Jersey) | has_ball(Side) | rebound_due | nothing_to_rebound
+pub type Objection =
+  | not_on_court(Side, Jersey)
+  | already_on_court(Side, Jersey)
+  | not_on_roster(Side, Jersey)
+  | has_ball(Side)
+  | rebound_due
+  | nothing_to_rebound
 
 pub type Refusal =
   | impossible(Objection)  // the code names its team, which can't have made the play
@@ -62,7 +79,18 @@ fn Court.player_objection(self, side: Side, action: Action) -> Objection? {
     }
     :turnover(turnover) => @absence(side, turnover.by) else @absence(side.other(), turnover.steal)
     :rebound(by) | :jump_ball(by) => @absence(side, by)
+    :substitution(change) =>
+      @absence(side, change.leaving) else @not_on_bench(side, change.entering)
+    :new_lineup(lineup) => {
+      players = @rosters.of(side).players
+      :not_on_roster(side, try lineup.jerseys.first_where(jersey => not players.has(jersey)))
+    }
   }
+}
+
+fn Court.not_on_bench(self, side: Side, jersey: Jersey) -> Objection? {
+  if @lineups.of(side).has(jersey) { return :already_on_court(side, jersey) }
+  if @rosters.of(side).players.has(jersey) { none } else { :not_on_roster(side, jersey) }
 }
 
 fn Court.absence(self, side: Side, player: Jersey?) -> Objection? {
@@ -74,7 +102,7 @@ fn Court.ball_objection(self, side: Side, action: Action) -> Objection? {
   match action {
     :shot(_) | :turnover(_) => @ball.objection_to_using(side)
     :rebound(_) => if @ball is :loose(_) { none } else { :nothing_to_rebound }
-    :jump_ball(_) => none
+    :jump_ball(_) | :substitution(_) | :new_lineup(_) => none
   }
 }
 
@@ -93,6 +121,8 @@ fn Court.expand(self, side: Side, action: Action) -> Play {
     :rebound(by) => :rebound(Rebound { by, is_offensive: @ball == :loose(side) })
     :turnover(turnover) => :turnover(turnover)
     :jump_ball(by) => :jump_ball(by)
+    :substitution(change) => :substitution(change)
+    :new_lineup(lineup) => :new_lineup(lineup)
   }
 
   Play { side, event, lineups: @lineups }
@@ -104,5 +134,10 @@ fn Court.apply(edit self, play: Play) {
     :shot(shot) => @ball = if shot.outcome is :made(_) { :held(side.other()) } else { :loose(side) }
     :rebound(_) | :jump_ball(_) => @ball = :held(side)
     :turnover(_) => @ball = :held(side.other())
+    :substitution(change) => {
+      lineup = @lineups.of(side).substituted(change.entering, change.leaving)
+      @lineups.of(side) = lineup else panic("a substitution swaps one on court for one who isn't")
+    }
+    :new_lineup(lineup) => @lineups.of(side) = lineup
   }
 }

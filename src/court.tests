@@ -1,10 +1,8 @@
 import ./codes
+import ./game
+import ./samples { sample_rosters }
 
-// Both teams have a 23 and an 11 on court. The home team's other numbers are 1, 2 and 4, and the
-// visitors' are 5, 6 and 7.
-fn new_court() -> Court {
-  Court(Both { home: lineup("23 11 1 2 4"), visitors: lineup("23 11 5 6 7") })
-}
+fn new_court() -> Court { Court(game.read(sample_rosters).rosters()) }
 
 fn lineup(numbers: Str) -> Lineup {
   Lineup.of(numbers.words().map(word => "{word}")) else panic("a test lists five numbers")
@@ -57,4 +55,28 @@ test "a play that the state rules out is refused, even with a team letter" {
     home: :not_on_court(:home, "5"),
     visitors: :has_ball(:home),
   })
+}
+
+test "a substitution belongs to the team that has one player on court and the other on the bench" {
+  expect explicit("3/23") == "h3/h23"
+  expect explicit("4/23") == "v4/v23"
+  expect explicit("30/1 30/23") == "h30/h1 v30/v23"
+  expect explicit("30/23") fails Refusal.fits_both(_)
+  expect explicit("h1/2") fails Refusal.impossible(:already_on_court(:home, "1"))
+  expect explicit("h9/2") fails Refusal.impossible(:not_on_roster(:home, "9"))
+  expect explicit("h3/30") fails Refusal.impossible(:not_on_court(:home, "30"))
+}
+
+test "a substitution changes which numbers are shared, and leaves the ball alone" {
+  expect explicit("3/11 jh 23m3 r11") == "h3/h11 jh h23m3 rv11"
+  expect explicit("4/5 jh 23m3 r4") fails Refusal.fits_both(_)
+  expect explicit("5+2 3/1 23+2") == "v5+2 h3/h1 h23+2"
+  expect explicit("3/1 h1+2") fails Refusal.impossible(:not_on_court(:home, "1"))
+}
+
+test "a play is credited to the five who are on court" {
+  plays = follow("1+2 3/1 v=4,5,6,7,30 5+2")
+  expect plays[0].lineups == Both { home: lineup("23 11 1 2 4"), visitors: lineup("23 11 5 6 7") }
+  expect plays[3].lineups == Both { home: lineup("23 11 3 2 4"), visitors: lineup("4 30 5 6 7") }
+  expect explicit("h=1,2,3,4,5") fails Refusal.impossible(:not_on_roster(:home, "5"))
 }

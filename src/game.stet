@@ -4,13 +4,12 @@ import ./court { Court, Objection, Refusal }
 import ./marks { Mark, TimeLeft }
 import ./plays { Play }
 import ./rosters { RosterReader }
-import ./teams { Both, Lineup, Roster }
+import ./teams { Both, Roster }
 
 pub data Period { entries: List<Entry> = [] }
 pub type Entry = play(Play) | clock(TimeLeft)
 
 pub type Game {
-  pub readonly rosters: Both<Roster>,
   pub readonly periods: List<Period>,
   court: Court,
   clock: TimeLeft? = none,  // the latest mark in this period
@@ -29,7 +28,7 @@ pub fn read(text: Str) -> Game {
         reason = match e {
           codes.CodeError(error) => "{error.message}"
           marks.MarkError(error) => error.message()
-          Refusal(refusal) => refusal_message(refusal, game.rosters)
+          Refusal(refusal) => refusal_message(refusal, game.rosters())
         }
 
         fail Mistake { message: "line {line_index + 1}, code {word_index + 1} ({word}): {reason}" }
@@ -58,14 +57,9 @@ fn read_rosters(lines: [Str]) -> Both<Roster> {
   reader.finish() catch e { fail Mistake { message: e.message() } }
 }
 
-fn Game.new(take rosters: Both<Roster>) -> Game {
-  court = Court(Both { home: starters(rosters.home), visitors: starters(rosters.visitors) })
-  Game { rosters, periods: [], court }
-}
+fn Game.new(take rosters: Both<Roster>) -> Game { Game { periods: [], court: Court(rosters) } }
 
-fn starters(roster: Roster) -> Lineup {
-  roster.starters() else panic("a roster that was read has five players")
-}
+pub fn Game.rosters(self) -> read Both<Roster> { @court.rosters }
 
 fn Game.add(edit self, word: Str) {
   if marks.parse(word) is some(mark) {
@@ -115,6 +109,8 @@ fn refusal_message(refusal: Refusal, rosters: Both<Roster>) -> Text {
 fn objection_message(objection: Objection, rosters: Both<Roster>) -> Text {
   match objection {
     :not_on_court(side, jersey) => "{jersey} isn't on court for {rosters.of(side).name}"
+    :already_on_court(side, jersey) => "{jersey} is already on court for {rosters.of(side).name}"
+    :not_on_roster(side, jersey) => "{jersey} isn't on the roster of {rosters.of(side).name}"
     :has_ball(side) => "the ball is with {rosters.of(side).name}"
     :rebound_due => "the last miss has no rebound yet"
     :nothing_to_rebound => "there's no miss to rebound"

@@ -6,11 +6,12 @@ import ./plays { Play, Rebound }
 import ./teams { Both, Jersey, Roster }
 
 pub fn report(game: Game) -> Text {
-  var text = "{game.rosters.home.name} (home) against {game.rosters.visitors.name}\n"
+  rosters = game.rosters()
+  var text = "{rosters.home.name} (home) against {rosters.visitors.name}\n"
   var score = Both { home: 0, visitors: 0 }
   for index, period in game.periods {
     text.add("\nPeriod {index + 1}\n")
-    text.add(period_table(period, game.rosters, edit score))
+    text.add(period_table(period, rosters, edit score))
   }
 
   text
@@ -47,6 +48,10 @@ fn describe(play: Play, rosters: Both<Roster>) -> Text {
     :turnover(turnover) => describe_turnover(turnover, own, opposing)
     :jump_ball(some(by)) => "{own.player_label(by)} gets the jump ball"
     :jump_ball(none) => "Jump ball won"
+    :substitution(change) =>
+      "{own.player_label(change.entering)} comes in for {own.player_label(change.leaving)}"
+    :new_lineup(lineup) =>
+      "On court: {own.in_listed_order(lineup).map(jersey => own.player_label(jersey)).join(", ")}"
   }
 }
 

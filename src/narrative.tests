@@ -5,7 +5,7 @@ import ./samples { sample_rosters }
 fn last_described(codes: Str) -> Text {
   account = game.read("{sample_rosters}q1 {codes}")
   some(:play(play)) = account.periods[0].entries.last() else panic("a test ends with a play")
-  describe(play, account.rosters)
+  describe(play, account.rosters())
 }
 
 expect last_described("1+3") == "Lin #1 makes a three"
@@ -16,3 +16,7 @@ expect last_described("5ts11") == "Tanaka #5 turns the ball over, stolen by Reye
 expect last_described("jh t") == "Team turnover"
 expect last_described("j5") == "Tanaka #5 gets the jump ball"
 expect last_described("jv") == "Jump ball won"
+expect last_described("3/1") == "Shaw #3 comes in for Lin #1"
+
+expect last_described("v=4,5,6,7,23")
+  == "On court: Berg #23, Tanaka #5, Moss #6, Petit #7, Quinn #4"

@@ -1,10 +1,16 @@
 // A play with everything that the analyst left out filled in, and its explicit code.
-import ./codes { Shot, Turnover }
+import ./codes { Shot, Substitution, Turnover }
 import ./teams { Both, Jersey, Lineup, Side }
 
 pub data Rebound { by: Jersey?, is_offensive: Bool }
 
-pub type Event = shot(Shot) | rebound(Rebound) | turnover(Turnover) | jump_ball(Jersey?)
+pub type Event =
+  | shot(Shot)
+  | rebound(Rebound)
+  | turnover(Turnover)
+  | jump_ball(Jersey?)
+  | substitution(Substitution)
+  | new_lineup(Lineup)
 
 // `side` is the team that acted, and `lineups` are the players who are credited with the play.
 pub data Play { side: Side, event: Event, lineups: Both<Lineup> }
@@ -35,6 +41,8 @@ pub fn Play.explicit_code(self) -> Text {
     :rebound(rebound) => "r{player(own, rebound.by)}"
     :turnover(turnover) => "{player(own, turnover.by)}t{marked("s", opposing, turnover.steal)}"
     :jump_ball(by) => "j{player(own, by)}"
+    :substitution(change) => "{player(own, change.entering)}/{player(own, change.leaving)}"
+    :new_lineup(lineup) => "{own.letter}={lineup.jerseys.join(",")}"
   }
 }
 

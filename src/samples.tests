@@ -1,6 +1,7 @@
 // What the tests of several modules share.
 
-// Both teams start with a 23 and an 11, and both have a 30 on the bench. This takes 16 lines.
+// Both teams start with a 23 and an 11, and have a 30 on the bench. The home team's 4 starts, and
+// the visitors' doesn't. This takes 16 lines.
 pub const sample_rosters = """
   home Hawks
   23 Okafor

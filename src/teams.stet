@@ -42,11 +42,21 @@ pub fn Lineup.of(jerseys: [Jersey]) -> Lineup? {
 
 pub fn Lineup.has(self, jersey: Jersey) -> Bool { @jerseys.has(jersey) }
 
+// Returns none unless `leaving` is on court and `entering` isn't.
+pub fn Lineup.substituted(self, entering: Jersey, leaving: Jersey) -> Lineup? {
+  if @has(entering) { return none }
+  Lineup.of(@jerseys.filter(jersey => jersey != leaving) + [entering])
+}
+
 // `players` gives each number's name, which may be empty, in the order that they were listed.
 pub data Roster { name: Text, players: Map<Jersey, Text> = Map() }
 
 // Returns the first five players listed, or none if there are fewer.
 pub fn Roster.starters(self) -> Lineup? { Lineup.of(@players.keys().first_items(5)) }
+
+pub fn Roster.in_listed_order(self, lineup: Lineup) -> List<Jersey> {
+  @players.keys().filter(jersey => lineup.has(jersey))
+}
 
 pub fn Roster.player_label(self, jersey: Jersey) -> Text {
   name = @players.get(jersey) else panic("a play only names players on the roster")
