@@ -3,7 +3,7 @@
 // Every code is about one team's action, and its other players are that team's or the opponents'.
 // So a code has just two readings. Each is tested against the state, and exactly one has to fit.
 import ./codes { Action, Code, Shot }
-import ./plays { Event, Play, Rebound }
+import ./plays { Event, Play, Possession, Rebound }
 import ./teams { Both, Jersey, Lineup, Roster, Side }
 
 pub type Ball =
@@ -15,6 +15,8 @@ pub type Court {
   pub readonly rosters: Both<Roster>,
   lineups: Both<Lineup>,
   ball: Ball = :unclaimed,
+  possession_count: Int = 0,
+  offense: Side? = none,  // whose the latest possession was, or none if this period hasn't had one
 }
 
 pub fn Court.new(take rosters: Both<Roster>) -> Court {
@@ -26,7 +28,10 @@ fn starters(roster: Roster) -> Lineup {
   roster.starters() else panic("a roster that was read has five players")
 }
 
-pub fn Court.start_period(edit self) { @ball = :unclaimed }
+pub fn Court.start_period(edit self) {
+  @ball = :unclaimed
+  @offense = none
+}
 
 // Why one team can't have made a play.
 pub type Objection =
@@ -125,10 +130,38 @@ fn Court.expand(self, side: Side, action: Action) -> Play {
     :new_lineup(lineup) => :new_lineup(lineup)
   }
 
-  Play { side, event, lineups: @lineups }
+  possession = @offense_during(side, action).map(offense => @possession_of(offense))
+  Play { side, event, lineups: @lineups, possession }
+}
+
+// Returns the team whose possession a play falls in. That goes by who had the ball before the play,
+// so a defensive rebound ends a possession, and the next one begins with the play after it.
+fn Court.offense_during(self, side: Side, action: Action) -> Side? {
+  match action {
+    :substitution(_) | :new_lineup(_) => none
+    :shot(_) | :rebound(_) | :turnover(_) | :jump_ball(_) => @ball.offense() else side
+  }
+}
+
+// A miss doesn't end a possession, since the team that shot may get the rebound.
+fn Ball.offense(self) -> Side? {
+  match self {
+    :unclaimed => none
+    :held(side) | :loose(side) => side
+  }
+}
+
+fn Court.possession_of(self, side: Side) -> Possession {
+  number = if @offense == side { @possession_count } else { @possession_count + 1 }
+  Possession { number, side }
 }
 
 fn Court.apply(edit self, play: Play) {
+  if play.possession is some(possession) {
+    @possession_count = possession.number
+    @offense = possession.side
+  }
+
   side = play.side
   match play.event {
     :shot(shot) => @ball = if shot.outcome is :made(_) { :held(side.other()) } else { :loose(side) }

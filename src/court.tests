@@ -80,3 +80,27 @@ test "a play is credited to the five who are on court" {
   expect plays[3].lineups == Both { home: lineup("23 11 3 2 4"), visitors: lineup("4 30 5 6 7") }
   expect explicit("h=1,2,3,4,5") fails Refusal.impossible(:not_on_roster(:home, "5"))
 }
+
+// Writes each play's possession as its team's letter and its number, or as - if it has none.
+fn possessions(text: Str) -> Text {
+  labels =
+    follow(text).map(play => play.possession.map(it => "{it.side.letter}{it.number}") else "-")
+  labels.join(" ")
+}
+
+test "an offensive rebound continues the possession" {
+  expect possessions("jh 23m3 rh11 11+2a4") == "h1 h1 h1 h1"
+  expect possessions("1m3 rh 3/1 3m2 r3 3+2 5+2") == "h1 h1 - h1 h1 h1 v2"
+}
+
+test "a basket, a defensive rebound, a turnover or a lost jump ball ends the possession" {
+  expect possessions("1+2 5m2 r1 1t 5m2 jv jh 1+2") == "h1 v2 v2 h3 v4 v4 v4 h5"
+}
+
+test "a possession doesn't carry over into the next period" {
+  var court = new_court()
+  _ = court.play(codes.parse("1m2"))
+  _ = court.play(codes.parse("r5"))
+  court.start_period()
+  expect court.play(codes.parse("1+2")).possession == Possession { number: 2, side: :home }
+}

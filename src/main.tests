@@ -12,15 +12,15 @@ const expected_plays = """
   Hawks (home) against Owls
 
   Period 1
-  Clock  Score  Team   Play
-  10:00         Hawks  Jump ball won
-                Hawks  Okafor #23 misses a three
-                Hawks  Reyes #11 gets the offensive rebound
-  9:41   2-0    Hawks  Reyes #11 makes a two, assisted by Diaz #4
+  Possession  Clock  Score  Team   Play
+  1 Hawks     10:00         Hawks  Jump ball won
+                            Hawks  Okafor #23 misses a three
+                            Hawks  Reyes #11 gets the offensive rebound
+              9:41   2-0    Hawks  Reyes #11 makes a two, assisted by Diaz #4
 
   Period 2
-  Clock  Score  Team  Play
-         2-3    Owls  Tanaka #5 makes a three
+  Possession  Clock  Score  Team  Play
+  2 Owls             2-3    Owls  Tanaka #5 makes a three
 
   """
 

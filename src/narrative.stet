@@ -2,7 +2,7 @@
 import unicode
 import ./codes { Shot, Turnover }
 import ./game { Game, Period }
-import ./plays { Play, Rebound }
+import ./plays { Play, Possession, Rebound }
 import ./teams { Both, Jersey, Roster }
 
 pub fn report(game: Game) -> Text {
@@ -18,19 +18,26 @@ pub fn report(game: Game) -> Text {
 }
 
 fn period_table(period: Period, rosters: Both<Roster>, edit score: Both<Int>) -> Text {
-  var rows: List<List<Text>> = [["Clock", "Score", "Team", "Play"]]
+  var rows: List<List<Text>> = [["Possession", "Clock", "Score", "Team", "Play"]]
   var clock = ""  // A mark is shown beside the play that follows it.
+  var latest_possession: Possession? = none
   for entry in period.entries {
     match entry {
       :clock(time) => clock = time.text()
       :play(play) => {
-        var new_score = ""
+        var new_possession = "", new_score = ""
+        if play.possession is some(possession) and possession != latest_possession {
+          new_possession = "{possession.number} {rosters.of(possession.side).name}"
+          latest_possession = possession
+        }
+
         if play.basket() is some(basket) {
           score.of(play.side) += basket.points
           new_score = "{score.home}-{score.visitors}"
         }
 
-        rows.push([clock, new_score, rosters.of(play.side).name, describe(play, rosters)])
+        team = rosters.of(play.side).name
+        rows.push([new_possession, clock, new_score, team, describe(play, rosters)])
         clock = ""
       }
     }

@@ -12,8 +12,16 @@ pub type Event =
   | substitution(Substitution)
   | new_lineup(Lineup)
 
-// `side` is the team that acted, and `lineups` are the players who are credited with the play.
-pub data Play { side: Side, event: Event, lineups: Both<Lineup> }
+// An unbroken run of plays, within a period, in which one team has the ball. Both teams'
+// possessions are numbered together, from 1.
+pub data Possession { number: Int, side: Side }
+
+pub data Play {
+  side: Side,  // the team that acted
+  event: Event,
+  lineups: Both<Lineup>,    // the players who are credited with the play
+  possession: Possession?,  // none for a play that has nothing to do with the ball
+}
 
 pub type Points = Int where 1 <= it <= 3
 pub data Basket { scorer: Jersey, points: Points }
