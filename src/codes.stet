@@ -1,5 +1,6 @@
 // Reads one of the analyst's codes, knowing nothing about the state of the game.
 import scan
+import ./fouls { Foul, FoulKind }
 import ./teams { Jersey, Lineup, Side }
 
 pub type ShotValue = Int where 2 <= it <= 3
@@ -13,6 +14,7 @@ pub type Action =
   | shot(Shot)
   | rebound(Jersey?)
   | turnover(Turnover)
+  | foul(Foul)
   | jump_ball(Jersey?)
   | substitution(Substitution)
   | new_lineup(Lineup)
@@ -52,6 +54,10 @@ fn Reader.action(edit self) -> Action {
   if @scanner.eat("m") { return @shot(actor, is_made: false) }
   if @scanner.eat("/") { return @substitution(actor) }
   if actor is none and @scanner.eat("=") { return @new_lineup() }
+  for kind in FoulKind.all {
+    if @scanner.eat(kind.letters) { return @foul(actor, kind) }
+  }
+
   if @scanner.eat("t") {
     return :turnover(Turnover { by: actor, steal: @player_after("s", :opposing) })
   }
@@ -74,6 +80,11 @@ fn Reader.shot(edit self, actor: Jersey?, is_made: Bool) -> Action {
   assist = @player_after("a", :own)
   if assist == shooter { fail CodeError.same_player_twice }
   :shot(Shot { shooter, value, outcome: :made(assist) })
+}
+
+fn Reader.foul(edit self, actor: Jersey?, kind: FoulKind) -> Action {
+  by = actor else fail CodeError.unknown
+  :foul(Foul { kind, by, on: @optional_player(:opposing) })
 }
 
 fn Reader.substitution(edit self, actor: Jersey?) -> Action {

@@ -38,3 +38,10 @@ expect parse("v=5,4,3,2,1") == parse("v=1,2,3,4,5")
 expect parse("v=1,2,3,4") fails :bad_lineup
 expect parse("v=1,2,3,4,4") fails :bad_lineup
 expect parse("v=1,2,3,4,h5") fails :letters_disagree
+
+expect parse("5f").action == :foul(Foul { kind: :personal, by: "5", on: none })
+
+expect parse("5ofh23")
+  == Code { side: :visitors, action: :foul(Foul { kind: :offensive, by: "5", on: "23" }) }
+
+expect parse("f5") fails :unknown

@@ -3,6 +3,7 @@
 // Every code is about one team's action, and its other players are that team's or the opponents'.
 // So a code has just two readings. Each is tested against the state, and exactly one has to fit.
 import ./codes { Action, Code, Shot }
+import ./fouls { Foul }
 import ./plays { Event, Play, Possession, Rebound }
 import ./teams { Both, Jersey, Lineup, Roster, Side }
 
@@ -39,6 +40,7 @@ pub type Objection =
   | already_on_court(Side, Jersey)
   | not_on_roster(Side, Jersey)
   | has_ball(Side)
+  | foul_by_offense(Side)
   | rebound_due
   | nothing_to_rebound
 
@@ -83,6 +85,7 @@ fn Court.player_objection(self, side: Side, action: Action) -> Objection? {
       :missed(block) => @absence(side.other(), block)
     }
     :turnover(turnover) => @absence(side, turnover.by) else @absence(side.other(), turnover.steal)
+    :foul(foul) => @absence(side, foul.by) else @absence(side.other(), foul.on)
     :rebound(by) | :jump_ball(by) => @absence(side, by)
     :substitution(change) =>
       @absence(side, change.leaving) else @not_on_bench(side, change.entering)
@@ -107,7 +110,15 @@ fn Court.ball_objection(self, side: Side, action: Action) -> Objection? {
   match action {
     :shot(_) | :turnover(_) => @ball.objection_to_using(side)
     :rebound(_) => if @ball is :loose(_) { none } else { :nothing_to_rebound }
+    :foul(foul) => @ball.objection_to_foul(side, foul)
     :jump_ball(_) | :substitution(_) | :new_lineup(_) => none
+  }
+}
+
+fn Ball.objection_to_foul(self, side: Side, foul: Foul) -> Objection? {
+  match foul.kind {
+    :personal => if self == :held(side) { :foul_by_offense(side) } else { none }
+    :offensive => @objection_to_using(side)
   }
 }
 
@@ -125,6 +136,7 @@ fn Court.expand(self, side: Side, action: Action) -> Play {
     :shot(shot) => :shot(shot)
     :rebound(by) => :rebound(Rebound { by, is_offensive: @ball == :loose(side) })
     :turnover(turnover) => :turnover(turnover)
+    :foul(foul) => :foul(foul)
     :jump_ball(by) => :jump_ball(by)
     :substitution(change) => :substitution(change)
     :new_lineup(lineup) => :new_lineup(lineup)
@@ -140,6 +152,7 @@ fn Court.offense_during(self, side: Side, action: Action) -> Side? {
   match action {
     :substitution(_) | :new_lineup(_) => none
     :shot(_) | :rebound(_) | :turnover(_) | :jump_ball(_) => @ball.offense() else side
+    :foul(foul) => @ball.offense() else if foul.kind == :offensive { side } else { side.other() }
   }
 }
 
@@ -166,7 +179,7 @@ fn Court.apply(edit self, play: Play) {
   match play.event {
     :shot(shot) => @ball = if shot.outcome is :made(_) { :held(side.other()) } else { :loose(side) }
     :rebound(_) | :jump_ball(_) => @ball = :held(side)
-    :turnover(_) => @ball = :held(side.other())
+    :turnover(_) | :foul(_) => @ball = :held(side.other())
     :substitution(change) => {
       lineup = @lineups.of(side).substituted(change.entering, change.leaving)
       @lineups.of(side) = lineup else panic("a substitution swaps one on court for one who isn't")

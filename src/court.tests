@@ -104,3 +104,18 @@ test "a possession doesn't carry over into the next period" {
   court.start_period()
   expect court.play(codes.parse("1+2")).possession == Possession { number: 2, side: :home }
 }
+
+test "a foul is the defense's, and an offensive foul gives up the ball" {
+  expect explicit("jh 23f11 23of 23+2") == "jh v23fh11 h23of v23+2"
+  expect possessions("jh 23f11 23of 23+2") == "h1 h1 h1 v2"
+  expect explicit("jh h1f") fails Refusal.impossible(:foul_by_offense(:home))
+  expect explicit("jh v5of") fails Refusal.impossible(:has_ball(:home))
+  expect possessions("5f 23+2") == "h1 h1"
+}
+
+test "either team can foul over a loose ball, and the other team gets it" {
+  expect explicit("1m2 23f") fails Refusal.fits_both(_)
+  expect explicit("1m2 23f1 23+2") == "h1m2 v23fh1 h23+2"
+  expect possessions("1m2 5f 23+2") == "h1 h1 h1"
+  expect possessions("1m2 2f 23+2") == "h1 h1 v2"
+}

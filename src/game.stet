@@ -112,6 +112,8 @@ fn objection_message(objection: Objection, rosters: Both<Roster>) -> Text {
     :already_on_court(side, jersey) => "{jersey} is already on court for {rosters.of(side).name}"
     :not_on_roster(side, jersey) => "{jersey} isn't on the roster of {rosters.of(side).name}"
     :has_ball(side) => "the ball is with {rosters.of(side).name}"
+    :foul_by_offense(side) =>
+      "the ball is with {rosters.of(side).name}, so their foul is an offensive one, as in 5of"
     :rebound_due => "the last miss has no rebound yet"
     :nothing_to_rebound => "there's no miss to rebound"
   }

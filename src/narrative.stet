@@ -1,6 +1,7 @@
 // The play-by-play, in words.
 import unicode
 import ./codes { Shot, Turnover }
+import ./fouls { Foul }
 import ./game { Game, Period }
 import ./plays { Play, Possession, Rebound }
 import ./teams { Both, Jersey, Roster }
@@ -53,6 +54,7 @@ fn describe(play: Play, rosters: Both<Roster>) -> Text {
     :shot(shot) => describe_shot(shot, own, opposing)
     :rebound(rebound) => describe_rebound(rebound, own)
     :turnover(turnover) => describe_turnover(turnover, own, opposing)
+    :foul(foul) => describe_foul(foul, own, opposing)
     :jump_ball(some(by)) => "{own.player_label(by)} gets the jump ball"
     :jump_ball(none) => "Jump ball won"
     :substitution(change) =>
@@ -81,6 +83,15 @@ fn describe_turnover(turnover: Turnover, own: Roster, opposing: Roster) -> Text 
   steal = mention(", stolen by", opposing, turnover.steal)
   by = turnover.by else return "Team turnover{steal}"
   "{own.player_label(by)} turns the ball over{steal}"
+}
+
+fn describe_foul(foul: Foul, own: Roster, opposing: Roster) -> Text {
+  name = match foul.kind {
+    :personal => "a foul"
+    :offensive => "an offensive foul"
+  }
+
+  "{own.player_label(foul.by)} commits {name}{mention(" on", opposing, foul.on)}"
 }
 
 // Writes a phrase that's left out if there's no such player.

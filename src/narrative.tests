@@ -20,3 +20,6 @@ expect last_described("3/1") == "Shaw #3 comes in for Lin #1"
 
 expect last_described("v=4,5,6,7,23")
   == "On court: Berg #23, Tanaka #5, Moss #6, Petit #7, Quinn #4"
+
+expect last_described("jh 23f11") == "Berg #23 commits a foul on Reyes #11"
+expect last_described("1of") == "Lin #1 commits an offensive foul"

@@ -1,5 +1,6 @@
 // A play with everything that the analyst left out filled in, and its explicit code.
 import ./codes { Shot, Substitution, Turnover }
+import ./fouls { Foul }
 import ./teams { Both, Jersey, Lineup, Side }
 
 pub data Rebound { by: Jersey?, is_offensive: Bool }
@@ -8,6 +9,7 @@ pub type Event =
   | shot(Shot)
   | rebound(Rebound)
   | turnover(Turnover)
+  | foul(Foul)
   | jump_ball(Jersey?)
   | substitution(Substitution)
   | new_lineup(Lineup)
@@ -48,6 +50,7 @@ pub fn Play.explicit_code(self) -> Text {
     }
     :rebound(rebound) => "r{player(own, rebound.by)}"
     :turnover(turnover) => "{player(own, turnover.by)}t{marked("s", opposing, turnover.steal)}"
+    :foul(foul) => "{player(own, foul.by)}{foul.kind.letters}{marked("", opposing, foul.on)}"
     :jump_ball(by) => "j{player(own, by)}"
     :substitution(change) => "{player(own, change.entering)}/{player(own, change.leaving)}"
     :new_lineup(lineup) => "{own.letter}={lineup.jerseys.join(",")}"
