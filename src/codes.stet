@@ -1,6 +1,6 @@
 // Reads one of the analyst's codes, knowing nothing about the state of the game.
 import scan
-import ./fouls { Foul, FoulKind }
+import ./fouls { Award, Foul, FoulKind, can_award }
 import ./teams { Jersey, Lineup, Side }
 
 pub type ShotValue = Int where 2 <= it <= 3
@@ -12,6 +12,7 @@ pub data Substitution { entering: Jersey, leaving: Jersey }
 // What one team did. Where the player who did it is optional, none means the team as a whole.
 pub type Action =
   | shot(Shot)
+  | free_throw(shooter: Jersey?, is_made: Bool)
   | rebound(Jersey?)
   | turnover(Turnover)
   | foul(Foul)
@@ -24,7 +25,8 @@ pub data Code { side: Side?, action: Action }
 
 pub table CodeError | message: Str {
   unknown           | "this isn't a code"
-  bad_shot_value    | "a shot is worth 2 or 3"
+  bad_shot_value    | "a shot is worth 1, 2 or 3"
+  bad_award         | "this kind of foul can't give that many free throws"
   letters_disagree  | "its team letters contradict each other"
   same_player_twice | "it needs two different players"
   bad_lineup        | "a lineup is five different numbers"
@@ -39,6 +41,7 @@ pub fn parse(word: Str) -> Code {
 }
 
 const digits = ascii_set("0123456789")
+const award_characters = ascii_set("0123456789+")
 
 // How a player in a code stands to the team that acted.
 type Role = own | opposing
@@ -66,8 +69,11 @@ fn Reader.action(edit self) -> Action {
 }
 
 fn Reader.shot(edit self, actor: Jersey?, is_made: Bool) -> Action {
+  number = @scanner.eat_while(digits)
+  if number == "1" or (number.is_empty() and actor is none) { return :free_throw(actor, is_made) }
+
   shooter = actor else fail CodeError.unknown
-  value: ShotValue = match @scanner.eat_while(digits) {
+  value: ShotValue = match number {
     "2" => 2
     "3" => 3
     else => fail CodeError.bad_shot_value
@@ -84,7 +90,15 @@ fn Reader.shot(edit self, actor: Jersey?, is_made: Bool) -> Action {
 
 fn Reader.foul(edit self, actor: Jersey?, kind: FoulKind) -> Action {
   by = actor else fail CodeError.unknown
-  :foul(Foul { kind, by, on: @optional_player(:opposing) })
+  on = @optional_player(:opposing)
+  award = if @scanner.eat("x") { @award() } else { :nothing }
+  if not can_award(kind, award) { fail CodeError.bad_award }
+  :foul(Foul { kind, by, on, award })
+}
+
+fn Reader.award(edit self) -> Award {
+  code = @scanner.eat_while(award_characters)
+  Award.all.first_where(award => award.code == code) else fail CodeError.bad_award
 }
 
 fn Reader.substitution(edit self, actor: Jersey?) -> Action {

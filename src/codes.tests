@@ -45,3 +45,14 @@ expect parse("5ofh23")
   == Code { side: :visitors, action: :foul(Foul { kind: :offensive, by: "5", on: "23" }) }
 
 expect parse("f5") fails :unknown
+
+expect parse("5f23x2").action == :foul(Foul { kind: :personal, by: "5", on: "23", award: :two })
+
+expect parse("5fx1+1").action
+  == :foul(Foul { kind: :personal, by: "5", on: none, award: :one_and_one })
+
+expect parse("5fx4") fails :bad_award
+expect parse("5ofx2") fails :bad_award
+expect parse("+").action == :free_throw(none, true)
+expect parse("m1").action == :free_throw(none, false)
+expect parse("23+1").action == :free_throw("23", true)

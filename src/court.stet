@@ -3,19 +3,21 @@
 // Every code is about one team's action, and its other players are that team's or the opponents'.
 // So a code has just two readings. Each is tested against the state, and exactly one has to fit.
 import ./codes { Action, Code, Shot }
-import ./fouls { Foul }
-import ./plays { Event, Play, Possession, Rebound }
+import ./fouls { Foul, Trip }
+import ./plays { Event, FreeThrow, Play, Possession, Rebound }
 import ./teams { Both, Jersey, Lineup, Roster, Side }
 
 pub type Ball =
   | unclaimed  // nobody has had it yet in this period
   | held(Side)
-  | loose(shot_by: Side)  // a shot has missed, and nobody has the rebound yet
+  | scored(by: Side, scorer: Jersey?)  // the other team has it. A free throw has no scorer here
+  | loose(shot_by: Side)               // a shot has missed, and nobody has the rebound yet
 
 pub type Court {
   pub readonly rosters: Both<Roster>,
   lineups: Both<Lineup>,
   ball: Ball = :unclaimed,
+  trips: List<Trip> = [],  // the free throws that are due, in the order that they'll be taken
   possession_count: Int = 0,
   offense: Side? = none,  // whose the latest possession was, or none if this period hasn't had one
 }
@@ -30,6 +32,7 @@ fn starters(roster: Roster) -> Lineup {
 }
 
 pub fn Court.start_period(edit self) {
+  if @trips.first() is some(trip) { fail Refusal.impossible(:free_throw_due(trip.side)) }
   @ball = :unclaimed
   @offense = none
 }
@@ -43,6 +46,11 @@ pub type Objection =
   | foul_by_offense(Side)
   | rebound_due
   | nothing_to_rebound
+  | free_throw_due(Side)
+  | no_free_throw_due
+  | wrong_shooter(Side, expected: Jersey)
+  | unknown_shooter
+  | no_basket_for_one_shot
 
 pub type Refusal =
   | impossible(Objection)  // the code names its team, which can't have made the play
@@ -75,7 +83,7 @@ fn Court.acting_side(self, code: Code) -> Side {
 
 // Returns none if this team could have done this now.
 fn Court.objection(self, side: Side, action: Action) -> Objection? {
-  @player_objection(side, action) else @ball_objection(side, action)
+  @player_objection(side, action) else @timing_objection(side, action)
 }
 
 fn Court.player_objection(self, side: Side, action: Action) -> Objection? {
@@ -85,7 +93,8 @@ fn Court.player_objection(self, side: Side, action: Action) -> Objection? {
       :missed(block) => @absence(side.other(), block)
     }
     :turnover(turnover) => @absence(side, turnover.by) else @absence(side.other(), turnover.steal)
-    :foul(foul) => @absence(side, foul.by) else @absence(side.other(), foul.on)
+    :free_throw(shooter, _) => @absence(side, shooter)
+    :foul(foul) => @absence(side, foul.by) else @absence(side.other(), @fouled_player(side, foul))
     :rebound(by) | :jump_ball(by) => @absence(side, by)
     :substitution(change) =>
       @absence(side, change.leaving) else @not_on_bench(side, change.entering)
@@ -106,44 +115,94 @@ fn Court.absence(self, side: Side, player: Jersey?) -> Objection? {
   if @lineups.of(side).has(jersey) { none } else { :not_on_court(side, jersey) }
 }
 
-fn Court.ball_objection(self, side: Side, action: Action) -> Objection? {
+fn Court.timing_objection(self, side: Side, action: Action) -> Objection? {
   match action {
-    :shot(_) | :turnover(_) => @ball.objection_to_using(side)
-    :rebound(_) => if @ball is :loose(_) { none } else { :nothing_to_rebound }
-    :foul(foul) => @ball.objection_to_foul(side, foul)
-    :jump_ball(_) | :substitution(_) | :new_lineup(_) => none
+    :shot(_) | :turnover(_) => @stoppage() else @ball.objection_to_using(side)
+    :free_throw(shooter, _) => @free_throw_objection(side, shooter)
+    :rebound(_) => @stoppage() else if @ball is :loose(_) { none } else { :nothing_to_rebound }
+    :foul(foul) => @stoppage() else @ball.objection_to_foul(side, foul)
+    :jump_ball(_) => @stoppage()
+    :substitution(_) | :new_lineup(_) => none
   }
+}
+
+// Play waits for any free throws that are due.
+fn Court.stoppage(self) -> Objection? { @trips.first().map(trip => :free_throw_due(trip.side)) }
+
+fn Court.free_throw_objection(self, side: Side, named: Jersey?) -> Objection? {
+  trip = @trips.first() else return :no_free_throw_due
+  if trip.side != side { return :free_throw_due(trip.side) }
+  match (@expected_shooter(trip), named) {
+    (none, none) => :unknown_shooter
+    (some(expected), some(jersey)) if jersey != expected => :wrong_shooter(side, expected)
+    else => none
+  }
+}
+
+// If the shooter has left the court, as after an injury, any player on court may take over.
+fn Court.expected_shooter(self, trip: Trip) -> Jersey? {
+  shooter = try trip.shooter
+  if @lineups.of(trip.side).has(shooter) { shooter } else { none }
+}
+
+// Unless the code says otherwise, a foul on a basket is on the player who scored it.
+fn Court.fouled_player(self, side: Side, foul: Foul) -> Jersey? {
+  if foul.on is none and @ball.is_and_one(side, foul) and @ball is :scored(_, scorer) {
+    return scorer
+  }
+
+  foul.on
+}
+
+// A single free throw, given away by the team that was just scored on, is for a foul on that
+// basket.
+fn Ball.is_and_one(self, side: Side, foul: Foul) -> Bool {
+  foul.award == :one and self is :scored(by, _) and by != side
 }
 
 fn Ball.objection_to_foul(self, side: Side, foul: Foul) -> Objection? {
   match foul.kind {
-    :personal => if self == :held(side) { :foul_by_offense(side) } else { none }
+    :personal if @is_and_one(side, foul) => none
+    :personal if foul.award == :one => :no_basket_for_one_shot
+    :personal => if @holder() == side { :foul_by_offense(side) } else { none }
     :offensive => @objection_to_using(side)
   }
 }
 
 fn Ball.objection_to_using(self, side: Side) -> Objection? {
+  if self is :loose(_) { return :rebound_due }
+  if @holder() == side.other() { :has_ball(side.other()) } else { none }
+}
+
+fn Ball.holder(self) -> Side? {
   match self {
-    :unclaimed => none
-    :held(holder) => if holder == side { none } else { :has_ball(holder) }
-    :loose(_) => :rebound_due
+    :unclaimed | :loose(_) => none
+    :held(side) => side
+    :scored(by, _) => by.other()
   }
 }
 
 // Fills in what the code left out. There must be no objection to it.
 fn Court.expand(self, side: Side, action: Action) -> Play {
+  var lineups = @lineups
   event: Event = match action {
     :shot(shot) => :shot(shot)
+    :free_throw(named, is_made) => {
+      trip = @trips.first() else panic("a free throw is due")
+      shooter = named else @expected_shooter(trip) else panic("the shooter is known")
+      lineups = trip.lineups
+      :free_throw(FreeThrow { shooter, is_made, number: trip.taken + 1, award: trip.award })
+    }
     :rebound(by) => :rebound(Rebound { by, is_offensive: @ball == :loose(side) })
     :turnover(turnover) => :turnover(turnover)
-    :foul(foul) => :foul(foul)
+    :foul(foul) => :foul(Foul { ..foul, on: @fouled_player(side, foul) })
     :jump_ball(by) => :jump_ball(by)
     :substitution(change) => :substitution(change)
     :new_lineup(lineup) => :new_lineup(lineup)
   }
 
   possession = @offense_during(side, action).map(offense => @possession_of(offense))
-  Play { side, event, lineups: @lineups, possession }
+  Play { side, event, lineups, possession }
 }
 
 // Returns the team whose possession a play falls in. That goes by who had the ball before the play,
@@ -151,17 +210,16 @@ fn Court.expand(self, side: Side, action: Action) -> Play {
 fn Court.offense_during(self, side: Side, action: Action) -> Side? {
   match action {
     :substitution(_) | :new_lineup(_) => none
-    :shot(_) | :rebound(_) | :turnover(_) | :jump_ball(_) => @ball.offense() else side
+    :shot(_) | :free_throw(_, _) | :rebound(_) | :turnover(_) | :jump_ball(_) =>
+      @ball.offense() else side
+    :foul(foul) if @ball.is_and_one(side, foul) => side.other()
     :foul(foul) => @ball.offense() else if foul.kind == :offensive { side } else { side.other() }
   }
 }
 
 // A miss doesn't end a possession, since the team that shot may get the rebound.
 fn Ball.offense(self) -> Side? {
-  match self {
-    :unclaimed => none
-    :held(side) | :loose(side) => side
-  }
+  if self is :loose(shot_by) { shot_by } else { @holder() }
 }
 
 fn Court.possession_of(self, side: Side) -> Possession {
@@ -177,13 +235,37 @@ fn Court.apply(edit self, play: Play) {
 
   side = play.side
   match play.event {
-    :shot(shot) => @ball = if shot.outcome is :made(_) { :held(side.other()) } else { :loose(side) }
+    :shot(shot) => @ball = if shot.outcome is :made(_) {
+      :scored(side, shot.shooter)
+    } else {
+      :loose(side)
+    }
+    :free_throw(attempt) => @apply_free_throw(attempt)
+    :foul(foul) => @apply_foul(side.other(), foul)
     :rebound(_) | :jump_ball(_) => @ball = :held(side)
-    :turnover(_) | :foul(_) => @ball = :held(side.other())
+    :turnover(_) => @ball = :held(side.other())
     :substitution(change) => {
       lineup = @lineups.of(side).substituted(change.entering, change.leaving)
       @lineups.of(side) = lineup else panic("a substitution swaps one on court for one who isn't")
     }
     :new_lineup(lineup) => @lineups.of(side) = lineup
+  }
+}
+
+fn Court.apply_foul(edit self, fouled: Side, foul: Foul) {
+  @ball = :held(fouled)
+  if foul.award != :nothing {
+    @trips.push(Trip { side: fouled, award: foul.award, shooter: foul.on, lineups: @lineups })
+  }
+}
+
+// Only the last free throw for a foul puts the ball in play.
+fn Court.apply_free_throw(edit self, attempt: FreeThrow) {
+  if @trips[0].ends_with_next(attempt.is_made) {
+    trip = @trips.remove(0)
+    @ball = if attempt.is_made { :scored(trip.side, none) } else { :loose(trip.side) }
+  } else {
+    @trips[0].shooter = attempt.shooter
+    @trips[0].taken += 1
   }
 }

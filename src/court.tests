@@ -119,3 +119,47 @@ test "either team can foul over a loose ball, and the other team gets it" {
   expect possessions("1m2 5f 23+2") == "h1 h1 h1"
   expect possessions("1m2 2f 23+2") == "h1 h1 v2"
 }
+
+test "the fouled player shoots, and the last free throw decides who has the ball" {
+  expect explicit("jh 23f11x2 m + 23+2") == "jh v23fh11x2 h11m1 h11+1 v23+2"
+  expect explicit("5fx3 23+1 + m r1 23+2") == "v5fx3 h23+1 h23+1 h23m1 rh1 h23+2"
+  expect possessions("5f1x2 + m r1 1+2 2f5x2 + + 1t") == "h1 h1 h1 h1 h1 v2 v2 v2 h3"
+  expect possessions("1m2 2f5x2 + + 1t") == "h1 h1 v2 v2 h3"
+}
+
+test "an and-one is shot by the scorer, in the same possession" {
+  expect explicit("jh 23+2 23fx1 + 23+2") == "jh h23+2 v23fh23x1 h23+1 v23+2"
+  expect explicit("1+2 5f2x1 +") == "h1+2 v5fh2x1 h2+1"
+  expect possessions("1+2 5fx1 m r2 2+2 5t") == "h1 h1 h1 h1 h1 v2"
+  expect explicit("1+2 h2fx1") fails Refusal.impossible(:no_basket_for_one_shot)
+  expect explicit("1m2 v5fx1") fails Refusal.impossible(:no_basket_for_one_shot)
+}
+
+test "any other foul after a basket is by the team that scored" {
+  expect explicit("1+2 23f11x2 +") == "h1+2 h23fv11x2 v11+1"
+}
+
+test "a one-and-one has a second shot only if the first goes in" {
+  expect explicit("5f1x1+1 + + 23t") == "v5fh1x1+1 h1+1 h1+1 v23t"
+  expect explicit("5f1x1+1 m r5") == "v5fh1x1+1 h1m1 rv5"
+  expect explicit("5f1x1+1 m h+") fails Refusal.impossible(:no_free_throw_due)
+}
+
+test "play waits for the free throws" {
+  expect explicit(
+    "5f1x2 m {each("rh1", "h1+2", "ht", "v5f", "jh", "v5+1")}"
+  ) fails Refusal.impossible(:free_throw_due(:home))
+  expect explicit("5f1x2 h2+1") fails Refusal.impossible(:wrong_shooter(:home, "1"))
+  expect explicit("5fx2 h+") fails Refusal.impossible(:unknown_shooter)
+}
+
+test "a free throw is credited to the five who were on court at the foul" {
+  plays = follow("5f1x2 + 3/2 4/5 + 4t")
+  expect plays[4].lineups == plays[0].lineups
+  expect plays[5].lineups == Both { home: lineup("23 11 1 3 4"), visitors: lineup("23 11 4 6 7") }
+}
+
+test "a shooter who leaves the court is replaced by one who's named" {
+  expect explicit("5f1x2 3/1 3+1 +") == "v5fh1x2 h3/h1 h3+1 h3+1"
+  expect explicit("5f1x2 3/1 h+") fails Refusal.impossible(:unknown_shooter)
+}

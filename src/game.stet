@@ -116,5 +116,10 @@ fn objection_message(objection: Objection, rosters: Both<Roster>) -> Text {
       "the ball is with {rosters.of(side).name}, so their foul is an offensive one, as in 5of"
     :rebound_due => "the last miss has no rebound yet"
     :nothing_to_rebound => "there's no miss to rebound"
+    :free_throw_due(side) => "a free throw is due for {rosters.of(side).name}"
+    :no_free_throw_due => "no free throw is due"
+    :wrong_shooter(side, expected) => "{rosters.of(side).player_label(expected)} is at the line"
+    :unknown_shooter => "the shooter's number is needed, as in 23+1"
+    :no_basket_for_one_shot => "a foul gives one free throw only just after the other team's basket"
   }
 }

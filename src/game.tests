@@ -13,7 +13,7 @@ test "a mistake is reported with its place and its reason" {
     == "line 17, code 3 (5+2): 5 isn't on court for Hawks, and the ball is with Hawks"
   expect mistake_in("q1 1m2 23+2") == "line 17, code 3 (23+2): the last miss has no rebound yet"
   expect mistake_in("q1 rh1") == "line 17, code 2 (rh1): there's no miss to rebound"
-  expect mistake_in("q1 1+5") == "line 17, code 2 (1+5): a shot is worth 2 or 3"
+  expect mistake_in("q1 1+5") == "line 17, code 2 (1+5): a shot is worth 1, 2 or 3"
   expect mistake_in("4 Again") == "line 17: this team already has a number 4"
   expect read("") fails Mistake { message: "there's no \"home\" roster" }
 }
@@ -37,4 +37,8 @@ test "the clock only runs down within a period" {
   expect mistake_in("q1 @0:03.4 @0:03.5")
     == "line 17, code 3 (@0:03.5): the clock was already down to 0:03.4 in this period"
   expect mistake_in("q1 @9:59 @10:00") != "no mistake"
+}
+
+test "a period can't end with a free throw due" {
+  expect mistake_in("q1 5f1x2 + q2") == "line 17, code 4 (q2): a free throw is due for Hawks"
 }

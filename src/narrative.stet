@@ -3,7 +3,7 @@ import unicode
 import ./codes { Shot, Turnover }
 import ./fouls { Foul }
 import ./game { Game, Period }
-import ./plays { Play, Possession, Rebound }
+import ./plays { FreeThrow, Play, Possession, Rebound }
 import ./teams { Both, Jersey, Roster }
 
 pub fn report(game: Game) -> Text {
@@ -52,6 +52,7 @@ fn describe(play: Play, rosters: Both<Roster>) -> Text {
   opposing = rosters.of(play.side.other())
   match play.event {
     :shot(shot) => describe_shot(shot, own, opposing)
+    :free_throw(attempt) => describe_free_throw(attempt, own)
     :rebound(rebound) => describe_rebound(rebound, own)
     :turnover(turnover) => describe_turnover(turnover, own, opposing)
     :foul(foul) => describe_foul(foul, own, opposing)
@@ -73,6 +74,16 @@ fn describe_shot(shot: Shot, own: Roster, opposing: Roster) -> Text {
   }
 }
 
+fn describe_free_throw(attempt: FreeThrow, own: Roster) -> Text {
+  verb = if attempt.is_made { "makes" } else { "misses" }
+  which = match attempt.award {
+    :one_and_one if attempt.number == 1 => "the first of a one-and-one"
+    else => "free throw {attempt.number} of {attempt.award.shots}"
+  }
+
+  "{own.player_label(attempt.shooter)} {verb} {which}"
+}
+
 fn describe_rebound(rebound: Rebound, own: Roster) -> Text {
   kind = if rebound.is_offensive { "offensive" } else { "defensive" }
   by = rebound.by else return "Team rebound, {kind}"
@@ -91,7 +102,13 @@ fn describe_foul(foul: Foul, own: Roster, opposing: Roster) -> Text {
     :offensive => "an offensive foul"
   }
 
-  "{own.player_label(foul.by)} commits {name}{mention(" on", opposing, foul.on)}"
+  award = match foul.award {
+    :nothing => ""
+    :one_and_one => ", for a one-and-one"
+    :one | :two | :three => ", for {foul.award.shots.with_noun("free throw", "free throws")}"
+  }
+
+  "{own.player_label(foul.by)} commits {name}{mention(" on", opposing, foul.on)}{award}"
 }
 
 // Writes a phrase that's left out if there's no such player.

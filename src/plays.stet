@@ -1,12 +1,15 @@
 // A play with everything that the analyst left out filled in, and its explicit code.
 import ./codes { Shot, Substitution, Turnover }
-import ./fouls { Foul }
+import ./fouls { Award, Foul }
 import ./teams { Both, Jersey, Lineup, Side }
 
+// `number` counts from 1 among the free throws for one foul.
+pub data FreeThrow { shooter: Jersey, is_made: Bool, number: Int, award: Award }
 pub data Rebound { by: Jersey?, is_offensive: Bool }
 
 pub type Event =
   | shot(Shot)
+  | free_throw(FreeThrow)
   | rebound(Rebound)
   | turnover(Turnover)
   | foul(Foul)
@@ -32,6 +35,7 @@ pub data Basket { scorer: Jersey, points: Points }
 pub fn Play.basket(self) -> Basket? {
   match @event {
     :shot(Shot { shooter, value, outcome: :made(_) }) => Basket { scorer: shooter, points: value }
+    :free_throw(FreeThrow { shooter, is_made: true, .. }) => Basket { scorer: shooter, points: 1 }
     else => none
   }
 }
@@ -48,9 +52,14 @@ pub fn Play.explicit_code(self) -> Text {
         :missed(block) => "{shooter}m{shot.value}{marked("b", opposing, block)}"
       }
     }
+    :free_throw(attempt) =>
+      "{player(own, attempt.shooter)}{if attempt.is_made { "+" } else { "m" }}1"
     :rebound(rebound) => "r{player(own, rebound.by)}"
     :turnover(turnover) => "{player(own, turnover.by)}t{marked("s", opposing, turnover.steal)}"
-    :foul(foul) => "{player(own, foul.by)}{foul.kind.letters}{marked("", opposing, foul.on)}"
+    :foul(foul) => {
+      award = if foul.award == :nothing { "" } else { "x{foul.award.code}" }
+      "{player(own, foul.by)}{foul.kind.letters}{marked("", opposing, foul.on)}{award}"
+    }
     :jump_ball(by) => "j{player(own, by)}"
     :substitution(change) => "{player(own, change.entering)}/{player(own, change.leaving)}"
     :new_lineup(lineup) => "{own.letter}={lineup.jerseys.join(",")}"
