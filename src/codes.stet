@@ -89,11 +89,11 @@ fn Reader.shot(edit self, actor: Jersey?, is_made: Bool) -> Action {
 }
 
 fn Reader.foul(edit self, actor: Jersey?, kind: FoulKind) -> Action {
-  by = actor else fail CodeError.unknown
-  on = @optional_player(:opposing)
-  award = if @scanner.eat("x") { @award() } else { :nothing }
+  if actor is none and kind != :technical { fail CodeError.unknown }
+  on = if kind == :technical { none } else { @optional_player(:opposing) }
+  award = if @scanner.eat("x") { @award() } else { kind.usual_award }
   if not can_award(kind, award) { fail CodeError.bad_award }
-  :foul(Foul { kind, by, on, award })
+  :foul(Foul { kind, by: actor, on, award })
 }
 
 fn Reader.award(edit self) -> Award {

@@ -56,3 +56,9 @@ expect parse("5ofx2") fails :bad_award
 expect parse("+").action == :free_throw(none, true)
 expect parse("m1").action == :free_throw(none, false)
 expect parse("23+1").action == :free_throw("23", true)
+
+expect parse("5ff23").action == :foul(Foul { kind: :flagrant, by: "5", on: "23", award: :two })
+expect parse("vtf").action == :foul(Foul { kind: :technical, by: none, on: none, award: :one })
+expect parse("5tf23") fails :unknown
+expect parse("5tfx1+1") fails :bad_award
+expect parse("5ffx0") fails :bad_award

@@ -120,6 +120,7 @@ fn Court.timing_objection(self, side: Side, action: Action) -> Objection? {
     :shot(_) | :turnover(_) => @stoppage() else @ball.objection_to_using(side)
     :free_throw(shooter, _) => @free_throw_objection(side, shooter)
     :rebound(_) => @stoppage() else if @ball is :loose(_) { none } else { :nothing_to_rebound }
+    :foul(foul) if foul.kind == :technical => none
     :foul(foul) => @stoppage() else @ball.objection_to_foul(side, foul)
     :jump_ball(_) => @stoppage()
     :substitution(_) | :new_lineup(_) => none
@@ -157,7 +158,7 @@ fn Court.fouled_player(self, side: Side, foul: Foul) -> Jersey? {
 // A single free throw, given away by the team that was just scored on, is for a foul on that
 // basket.
 fn Ball.is_and_one(self, side: Side, foul: Foul) -> Bool {
-  foul.award == :one and self is :scored(by, _) and by != side
+  foul.kind != :technical and foul.award == :one and self is :scored(by, _) and by != side
 }
 
 fn Ball.objection_to_foul(self, side: Side, foul: Foul) -> Objection? {
@@ -166,6 +167,7 @@ fn Ball.objection_to_foul(self, side: Side, foul: Foul) -> Objection? {
     :personal if foul.award == :one => :no_basket_for_one_shot
     :personal => if @holder() == side { :foul_by_offense(side) } else { none }
     :offensive => @objection_to_using(side)
+    :flagrant | :technical => none
   }
 }
 
@@ -191,7 +193,13 @@ fn Court.expand(self, side: Side, action: Action) -> Play {
       trip = @trips.first() else panic("a free throw is due")
       shooter = named else @expected_shooter(trip) else panic("the shooter is known")
       lineups = trip.lineups
-      :free_throw(FreeThrow { shooter, is_made, number: trip.taken + 1, award: trip.award })
+      :free_throw(FreeThrow {
+        shooter,
+        is_made,
+        number: trip.taken + 1,
+        kind: trip.kind,
+        award: trip.award,
+      })
     }
     :rebound(by) => :rebound(Rebound { by, is_offensive: @ball == :loose(side) })
     :turnover(turnover) => :turnover(turnover)
@@ -201,16 +209,17 @@ fn Court.expand(self, side: Side, action: Action) -> Play {
     :new_lineup(lineup) => :new_lineup(lineup)
   }
 
-  possession = @offense_during(side, action).map(offense => @possession_of(offense))
+  possession = @offense_during(side, event).map(offense => @possession_of(offense))
   Play { side, event, lineups, possession }
 }
 
 // Returns the team whose possession a play falls in. That goes by who had the ball before the play,
 // so a defensive rebound ends a possession, and the next one begins with the play after it.
-fn Court.offense_during(self, side: Side, action: Action) -> Side? {
-  match action {
+fn Court.offense_during(self, side: Side, event: Event) -> Side? {
+  match event {
     :substitution(_) | :new_lineup(_) => none
-    :shot(_) | :free_throw(_, _) | :rebound(_) | :turnover(_) | :jump_ball(_) =>
+    :foul(Foul { kind: :technical, .. }) | :free_throw(FreeThrow { kind: :technical, .. }) => none
+    :shot(_) | :free_throw(_) | :rebound(_) | :turnover(_) | :jump_ball(_) =>
       @ball.offense() else side
     :foul(foul) if @ball.is_and_one(side, foul) => side.other()
     :foul(foul) => @ball.offense() else if foul.kind == :offensive { side } else { side.other() }
@@ -253,19 +262,30 @@ fn Court.apply(edit self, play: Play) {
 }
 
 fn Court.apply_foul(edit self, fouled: Side, foul: Foul) {
-  @ball = :held(fouled)
-  if foul.award != :nothing {
-    @trips.push(Trip { side: fouled, award: foul.award, shooter: foul.on, lineups: @lineups })
-  }
+  if foul.kind != :technical { @ball = :held(fouled) }
+  if foul.award == :nothing { return }
+
+  // Technical free throws are shot before any others, in the order of their fouls.
+  position = @trips.find_where(trip => trip.kind != :technical) else @trips.size
+  @trips.insert(position, Trip {
+    side: fouled,
+    kind: foul.kind,
+    award: foul.award,
+    shooter: foul.on,
+    lineups: @lineups,
+  })
 }
 
-// Only the last free throw for a foul puts the ball in play.
+// Only the last free throw for a personal foul puts the ball in play.
 fn Court.apply_free_throw(edit self, attempt: FreeThrow) {
-  if @trips[0].ends_with_next(attempt.is_made) {
-    trip = @trips.remove(0)
-    @ball = if attempt.is_made { :scored(trip.side, none) } else { :loose(trip.side) }
-  } else {
+  if not @trips[0].ends_with_next(attempt.is_made) {
     @trips[0].shooter = attempt.shooter
     @trips[0].taken += 1
+    return
+  }
+
+  trip = @trips.remove(0)
+  if trip.kind == :personal {
+    @ball = if attempt.is_made { :scored(trip.side, none) } else { :loose(trip.side) }
   }
 }

@@ -163,3 +163,23 @@ test "a shooter who leaves the court is replaced by one who's named" {
   expect explicit("5f1x2 3/1 3+1 +") == "v5fh1x2 h3/h1 h3+1 h3+1"
   expect explicit("5f1x2 3/1 h+") fails Refusal.impossible(:unknown_shooter)
 }
+
+test "after a flagrant foul's free throws, the same team has the ball" {
+  expect explicit("jh 5ff1 + {each("+", "m")} 23+2").ends_with("h23+2")
+  expect possessions("jh 5ff1 + + 1+2 5ffx1 + 1t") == "h1 h1 h1 h1 h1 h1 h1 h1"
+  expect possessions("1m2 r5 5ff1 + + 1t") == "h1 h1 v2 h3 h3 h3"
+  expect explicit("jh 23ff") fails Refusal.fits_both(_)
+}
+
+test "a technical foul leaves the ball where it was, and is in no possession" {
+  expect explicit("jh 1tf 23+1 23+2") == "jh h1tfx1 v23+1 h23+2"
+  expect possessions("jh 1tf 23m1 23m2 vtf 1+1 r1") == "h1 - - h1 - - h1"
+  expect explicit("1+2 5tf 2+1 23t") == "h1+2 v5tfx1 h2+1 v23t"
+  expect explicit("1tfx0 5tfx0 1+2") == "h1tfx0 v5tfx0 h1+2"
+  expect explicit("jh tf") fails Refusal.fits_both(_)
+}
+
+test "technical free throws come first, in the order of their fouls" {
+  expect explicit("5f1x2 + htf vtf 23+1 23+1 m r5")
+    == "v5fh1x2 h1+1 htfx1 vtfx1 v23+1 h23+1 h1m1 rv5"
+}

@@ -1,10 +1,15 @@
 // The kinds of foul, and the free throws that they give.
 import ./teams { Both, Jersey, Lineup, Side }
 
-// A personal foul is by the defense, or by either team while the ball is loose.
-pub table FoulKind | letters: Str {
-  personal         | "f"
-  offensive        | "of"
+// A personal foul is by the defense, or by either team while the ball is loose. After a flagrant
+// foul, the fouled team shoots and then keeps the ball. A technical foul doesn't affect the ball.
+//
+// The parser tries the letters in this order, so "ff" has to come before "f".
+pub table FoulKind | letters: Str | usual_award: Award {
+  flagrant         | "ff"         | :two
+  personal         | "f"          | :nothing
+  offensive        | "of"         | :nothing
+  technical        | "tf"         | :one
 }
 
 // `shots` is the most free throws that it can give. A one-and-one ends if the first one misses.
@@ -17,16 +22,20 @@ pub table Award | code: Str | shots: Int {
 }
 
 pub table can_award(kind: FoulKind, award: Award) -> Bool {
-  :personal  | _        => true
-  :offensive | :nothing => true
-  _          | _        => false
+  :personal  | _                        => true
+  :offensive | :nothing                 => true
+  :flagrant  | :one or :two or :three   => true
+  :technical | :nothing or :one or :two => true
+  _          | _                        => false
 }
 
-pub data Foul { kind: FoulKind, by: Jersey, on: Jersey?, award: Award = :nothing }
+// `by` is none only for a technical foul on the bench or the coach.
+pub data Foul { kind: FoulKind, by: Jersey?, on: Jersey?, award: Award = :nothing }
 
 // The free throws for one foul.
 pub data Trip {
   side: Side,
+  kind: FoulKind,
   award: Award,
   shooter: Jersey?,       // none until a code names one
   lineups: Both<Lineup>,  // who was on court at the foul

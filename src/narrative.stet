@@ -78,6 +78,8 @@ fn describe_free_throw(attempt: FreeThrow, own: Roster) -> Text {
   verb = if attempt.is_made { "makes" } else { "misses" }
   which = match attempt.award {
     :one_and_one if attempt.number == 1 => "the first of a one-and-one"
+    _ if attempt.kind == :technical =>
+      "technical free throw {attempt.number} of {attempt.award.shots}"
     else => "free throw {attempt.number} of {attempt.award.shots}"
   }
 
@@ -100,6 +102,8 @@ fn describe_foul(foul: Foul, own: Roster, opposing: Roster) -> Text {
   name = match foul.kind {
     :personal => "a foul"
     :offensive => "an offensive foul"
+    :flagrant => "a flagrant foul"
+    :technical => "a technical foul"
   }
 
   award = match foul.award {
@@ -108,7 +112,9 @@ fn describe_foul(foul: Foul, own: Roster, opposing: Roster) -> Text {
     :one | :two | :three => ", for {foul.award.shots.with_noun("free throw", "free throws")}"
   }
 
-  "{own.player_label(foul.by)} commits {name}{mention(" on", opposing, foul.on)}{award}"
+  by = if foul.by is some(jersey) { own.player_label(jersey) } else { "The bench" }
+  ball = if foul.kind == :flagrant { " and the ball" } else { "" }
+  "{by} commits {name}{mention(" on", opposing, foul.on)}{award}{ball}"
 }
 
 // Writes a phrase that's left out if there's no such player.

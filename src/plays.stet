@@ -1,10 +1,10 @@
 // A play with everything that the analyst left out filled in, and its explicit code.
 import ./codes { Shot, Substitution, Turnover }
-import ./fouls { Award, Foul }
+import ./fouls { Award, Foul, FoulKind }
 import ./teams { Both, Jersey, Lineup, Side }
 
 // `number` counts from 1 among the free throws for one foul.
-pub data FreeThrow { shooter: Jersey, is_made: Bool, number: Int, award: Award }
+pub data FreeThrow { shooter: Jersey, is_made: Bool, number: Int, kind: FoulKind, award: Award }
 pub data Rebound { by: Jersey?, is_offensive: Bool }
 
 pub type Event =
@@ -57,7 +57,8 @@ pub fn Play.explicit_code(self) -> Text {
     :rebound(rebound) => "r{player(own, rebound.by)}"
     :turnover(turnover) => "{player(own, turnover.by)}t{marked("s", opposing, turnover.steal)}"
     :foul(foul) => {
-      award = if foul.award == :nothing { "" } else { "x{foul.award.code}" }
+      goes_without_saying = foul.award == :nothing and foul.kind.usual_award == :nothing
+      award = if goes_without_saying { "" } else { "x{foul.award.code}" }
       "{player(own, foul.by)}{foul.kind.letters}{marked("", opposing, foul.on)}{award}"
     }
     :jump_ball(by) => "j{player(own, by)}"
