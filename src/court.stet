@@ -94,7 +94,7 @@ fn Court.player_objection(self, side: Side, action: Action) -> Objection? {
     }
     :turnover(turnover) => @absence(side, turnover.by) else @absence(side.other(), turnover.steal)
     :free_throw(shooter, _) => @absence(side, shooter)
-    :foul(foul) => @absence(side, foul.by) else @absence(side.other(), @fouled_player(side, foul))
+    :foul(foul) => @absence(side, foul.by) else @absence(side.other(), foul.on)
     :rebound(by) | :jump_ball(by) => @absence(side, by)
     :substitution(change) =>
       @absence(side, change.leaving) else @not_on_bench(side, change.entering)
@@ -141,15 +141,16 @@ fn Court.free_throw_objection(self, side: Side, named: Jersey?) -> Objection? {
 }
 
 // If the shooter has left the court, as after an injury, any player on court may take over.
-fn Court.expected_shooter(self, trip: Trip) -> Jersey? {
-  shooter = try trip.shooter
-  if @lineups.of(trip.side).has(shooter) { shooter } else { none }
+fn Court.expected_shooter(self, trip: Trip) -> Jersey? { @if_on_court(trip.side, trip.shooter) }
+
+fn Court.if_on_court(self, side: Side, player: Jersey?) -> Jersey? {
+  if @absence(side, player) is none { player } else { none }
 }
 
 // Unless the code says otherwise, a foul on a basket is on the player who scored it.
 fn Court.fouled_player(self, side: Side, foul: Foul) -> Jersey? {
   if foul.on is none and @ball.is_and_one(side, foul) and @ball is :scored(_, scorer) {
-    return scorer
+    return @if_on_court(side.other(), scorer)
   }
 
   foul.on

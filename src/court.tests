@@ -183,3 +183,8 @@ test "technical free throws come first, in the order of their fouls" {
   expect explicit("5f1x2 + htf vtf 23+1 23+1 m r5")
     == "v5fh1x2 h1+1 htfx1 vtfx1 v23+1 h23+1 h1m1 rv5"
 }
+
+test "a scorer who has left the court doesn't rule out a foul on the basket" {
+  expect explicit("1+2 3/1 23fx1 3+1") == "h1+2 h3/h1 v23fx1 h3+1"
+  expect explicit("1+2 3/1 23ffx1") fails Refusal.fits_both(_)
+}
