@@ -61,6 +61,14 @@ fn Game.new(take rosters: Both<Roster>) -> Game { Game { periods: [], court: Cou
 
 pub fn Game.rosters(self) -> read Both<Roster> { @court.rosters }
 
+pub fn Game.plays(self) -> List<Play> {
+  @periods.flat_map(period => period.entries.filter_map(entry => entry.as_play()))
+}
+
+fn Entry.as_play(self) -> Play? {
+  if self is :play(play) { play } else { none }
+}
+
 fn Game.add(edit self, word: Str) {
   if marks.parse(word) is some(mark) {
     @add_mark(mark)

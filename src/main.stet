@@ -4,19 +4,35 @@
 import cli
 import io
 import system
-import ./game
+import ./game { Game }
 import ./narrative
+import ./points_report
 
 // Expands a basketball analyst's short codes into a full account of the game.
 data Options {
   file: cli.FileOrDash?,  // the rosters and codes (default: standard input)
+  only: Section?,         // print just this part of the account
 }
 
-Options is cli.Cli { file as "FILE" }
+type Section = plays | points
+
+Options is cli.Cli { file as "FILE", only as "--only" }
 
 fn read_input(options: Options) -> List<u8> {
   reader = io.reader_or_stdin(if options.file is some(file) { file.path() } else { none })
   reader.read_all()
+}
+
+fn section_text(account: Game, section: Section) -> Text {
+  match section {
+    :plays => narrative.report(account)
+    :points => points_report.report(account)
+  }
+}
+
+fn account_text(account: Game, only: Section?) -> Text {
+  if only is some(section) { return section_text(account, section) }
+  Section.all.map(section => "== {section.name} ==\n{section_text(account, section)}").join("\n")
 }
 
 // Prints the message on standard error, with any control characters escaped, and returns the code.
@@ -29,7 +45,7 @@ fn main() -> u8 {
   input = read_input(options) catch e { return report_error(2, "{e}") }
   text = input.utf8() else return report_error(1, "the input isn't UTF-8 text")
   account = game.read(text) catch mistake { return report_error(1, mistake.message) }
-  io.with_stdout(print => print(narrative.report(account))) catch e {
+  io.with_stdout(print => print(account_text(account, options.only))) catch e {
     return report_error(3, "the output is incomplete: {e.text()}")
   }
 

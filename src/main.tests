@@ -26,7 +26,16 @@ const expected_plays = """
 
 test "the spec's example is described play by play" with scenarios {
   with_tool(() => {
-    expect run_command("game") == CommandResult { stdout: expected_plays }
+    expect run_command("game --only plays") == CommandResult { stdout: expected_plays }
+  })
+}
+
+test "the whole account has every part, each under a heading" with scenarios {
+  with_tool(() => {
+    points = run_command("game --only points").stdout
+    expect points.starts_with("Hawks: 2 points in 1 possession\n")
+    expect run_command("game")
+      == CommandResult { stdout: "== plays ==\n{expected_plays}\n== points ==\n{points}" }
   })
 }
 

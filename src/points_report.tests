@@ -1,0 +1,43 @@
+import ./game
+import ./samples { sample_rosters }
+
+test "points go to their scorers, and to the lineups on court at the basket or the foul" {
+  codes = "q1 1+3 5+2 5f2x2 + 3/1 30/4 + 5m2 r3 3+2 4/5 1/3 4/30 4+3 q2 v=4,5,6,7,30 1t"
+  expect report(game.read(sample_rosters + codes)) == """
+    Hawks: 7 points in 4 possessions
+
+    Player      Points
+    Okafor #23       0
+    Reyes #11        0
+    Lin #1           3
+    Novak #2         2
+    Diaz #4          0
+    Shaw #3          2
+    Amari #30        0
+    Total            7
+
+    Lineup        Scored  Allowed  +/-
+    23 11 1 2 4        5        5    0
+    23 11 2 3 30       2        0   +2
+    Total              7        5   +2
+
+    Owls: 5 points in 3 possessions
+
+    Player     Points
+    Berg #23        0
+    Cole #11        0
+    Tanaka #5       2
+    Moss #6         0
+    Petit #7        0
+    Quinn #4        3
+    Weber #30       0
+    Total           5
+
+    Lineup       Scored  Allowed  +/-
+    23 11 5 6 7       2        7   -5
+    23 11 6 7 4       3        0   +3
+    5 6 7 4 30        0        0    0
+    Total             5        7   -2
+
+    """
+}
