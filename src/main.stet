@@ -4,6 +4,7 @@
 import cli
 import io
 import system
+import ./explicit
 import ./game { Game }
 import ./narrative
 import ./points_report
@@ -14,7 +15,7 @@ data Options {
   only: Section?,         // print just this part of the account
 }
 
-type Section = plays | points
+type Section = plays | codes | points
 
 Options is cli.Cli { file as "FILE", only as "--only" }
 
@@ -26,6 +27,7 @@ fn read_input(options: Options) -> List<u8> {
 fn section_text(account: Game, section: Section) -> Text {
   match section {
     :plays => narrative.report(account)
+    :codes => explicit.report(account)
     :points => points_report.report(account)
   }
 }

@@ -32,10 +32,13 @@ test "the spec's example is described play by play" with scenarios {
 
 test "the whole account has every part, each under a heading" with scenarios {
   with_tool(() => {
+    codes = run_command("game --only codes").stdout
+    expect codes.contains("jh h23m3 rh11 @9:41 h11+2ah4  # possession 1, Hawks\n")
     points = run_command("game --only points").stdout
     expect points.starts_with("Hawks: 2 points in 1 possession\n")
-    expect run_command("game")
-      == CommandResult { stdout: "== plays ==\n{expected_plays}\n== points ==\n{points}" }
+    expect run_command("game") == CommandResult {
+      stdout: "== plays ==\n{expected_plays}\n== codes ==\n{codes}\n== points ==\n{points}",
+    }
   })
 }
 
