@@ -10,8 +10,53 @@ pub type TeamPoints {
   pub readonly scored: Map<Lineup, Int> = Map(),
   pub readonly allowed: Map<Lineup, Int> = Map(),
 }
+  // Player points and lineup points each add up to the team's score.
+  claim @by_player.values().sum() == @score
+  claim @scored.values().sum() == @score
+  claim @allowed.values().sum() == @opponent_score
+
+// What a play is worth to a team by the rules of basketball, stated apart from `Play.basket`.
+spec fn worth(play: Play, side: Side) -> Int {
+  if play.side != side { return 0 }
+  match play.event {
+    :shot(shot) => if shot.outcome is :made(_) { shot.value } else { 0 }
+    :free_throw(attempt) => if attempt.is_made { 1 } else { 0 }
+    else => 0
+  }
+}
+
+spec fn is_shot_by(play: Play, jersey: Jersey) -> Bool {
+  match play.event {
+    :shot(shot) => shot.shooter == jersey
+    :free_throw(attempt) => attempt.shooter == jersey
+    else => false
+  }
+}
 
 pub fn TeamPoints.of(plays: [Play], side: Side) -> TeamPoints {
+  // So what one team allows is what the other scores.
+  claim result.score == plays.sum(play => worth(play, side))
+  claim result.opponent_score == plays.sum(play => worth(play, side.other()))
+
+  // No point goes to the wrong player or the wrong five.
+  claim every jersey: Jersey {
+    (result.by_player.get(jersey) else 0)
+      == plays.sum(play => if is_shot_by(play, jersey) { worth(play, side) } else { 0 })
+  }
+
+  claim every five: Lineup {
+    (result.scored.get(five) else 0)
+      == plays.sum(play => if play.lineups.of(side) == five { worth(play, side) } else { 0 })
+  }
+
+  claim every five: Lineup {
+    (result.allowed.get(five) else 0) == plays.sum(play => if play.lineups.of(side) == five {
+      worth(play, side.other())
+    } else {
+      0
+    })
+  }
+
   var points = TeamPoints {}
   for play in plays { points.add(play, side) }
   points

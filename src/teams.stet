@@ -6,6 +6,8 @@ pub table Side | letter: Str {
 }
 
 pub fn Side.other(self) -> Side {
+  claim result != self
+
   match self {
     :home => :visitors
     :visitors => :home
@@ -29,6 +31,8 @@ pub fn is_jersey(text: Str) -> Bool { not text.is_empty() and text.bytes.all(c =
 
 // The numbers are sorted, so that the same five are equal in whatever order they came on.
 pub type Lineup { pub readonly jerseys: List<Jersey> }
+  claim @jerseys.size == 5
+  claim every jersey in @jerseys { @jerseys.count(other => other == jersey) == 1 }
 
 // Returns none unless these are five different numbers.
 pub fn Lineup.of(jerseys: [Jersey]) -> Lineup? {
