@@ -21,6 +21,14 @@ pub type Court {
   possession_count: Int = 0,
   offense: Side? = none,  // whose the latest possession was, or none if this period hasn't had one
 }
+  // While a miss is loose, the possession is still the shooting team's.
+  claim if @ball is :loose(shot_by) { @offense == shot_by }
+
+  // Only technical free throws can come between a foul and its own, and the fouled team has the
+  // ball meanwhile.
+  claim every index, trip in @trips {
+    trip.kind == :technical or (index == @trips.size - 1 and @ball == :held(trip.side))
+  }
 
 pub fn Court.new(take rosters: Both<Roster>) -> Court {
   lineups = Both { home: starters(rosters.home), visitors: starters(rosters.visitors) }
@@ -32,6 +40,8 @@ fn starters(roster: Roster) -> Lineup {
 }
 
 pub fn Court.start_period(edit self) {
+  claim succeeds == (old @trips).is_empty()
+
   if @trips.first() is some(trip) { fail Refusal.impossible(:free_throw_due(trip.side)) }
   @ball = :unclaimed
   @offense = none
@@ -57,8 +67,131 @@ pub type Refusal =
   | fits_neither(Both<Objection>)
   | fits_both(Both<Play>)
 
-// Works out whose play this is, and moves the game on. A refused code changes nothing.
+spec fn Court.fits(self, code: Code, side: Side) -> Bool {
+  code.side != side.other() and @objection(side, code.action) is none
+}
+
+spec fn is_in(lineup: Lineup, player: Jersey?) -> Bool {
+  if player is some(jersey) { lineup.jerseys.has(jersey) } else { true }
+}
+
+spec fn names_only_players_on_court(event: Event, own: Lineup, opposing: Lineup) -> Bool {
+  match event {
+    :shot(Shot { shooter, outcome: :made(assist), .. }) =>
+      is_in(own, shooter) and is_in(own, assist)
+    :shot(Shot { shooter, outcome: :missed(block), .. }) =>
+      is_in(own, shooter) and is_in(opposing, block)
+    :free_throw(attempt) => is_in(own, attempt.shooter)
+    :rebound(rebound) => is_in(own, rebound.by)
+    :turnover(turnover) => is_in(own, turnover.by) and is_in(opposing, turnover.steal)
+    :foul(foul) => is_in(own, foul.by) and is_in(opposing, foul.on)
+    :jump_ball(by) => is_in(own, by)
+    :substitution(change) => is_in(own, change.leaving)
+    :new_lineup(_) => true
+  }
+}
+
+spec fn goes_on_during_free_throws(event: Event) -> Bool {
+  event is :free_throw(_) | :substitution(_) | :new_lineup(_) | :foul(Foul { kind: :technical, .. })
+}
+
+// Works out whose play this is, and moves the game on.
 pub fn Court.play(edit self, code: Code) -> Play {
+  spec before = old self
+
+  // A code is accepted just when it fits exactly one team, and otherwise it changes nothing.
+  claim succeeds == (before.fits(code, :home) != before.fits(code, :visitors))
+  claim if succeeds { before.fits(code, result.side) } else { identical(self, before) }
+
+  // Either team can rebound, so a rebound by a shared number is never guessed.
+  claim if code is Code { side: none, action: :rebound(by) } {
+    if is_in(before.lineups.home, by) and is_in(before.lineups.visitors, by) { fails }
+  }
+
+  // The ball does settle a shot by a shared number.
+  claim if code is Code {
+    side: none,
+    action: :shot(Shot { shooter, outcome: :made(none) | :missed(none), .. }),
+  } {
+    if before.ball.holder() is some(holder)
+        and before.trips.is_empty()
+        and is_in(before.lineups.of(holder), shooter) {
+      succeeds and result.side == holder
+    }
+  }
+
+  // Nobody plays from the bench.
+  claim if succeeds {
+    names_only_players_on_court(
+      result.event,
+      before.lineups.of(result.side),
+      before.lineups.of(result.side.other()),
+    )
+  }
+
+  // Only the team with the ball shoots or turns it over.
+  claim if succeeds and result.event is :shot(_) | :turnover(_) {
+    match before.ball {
+      :unclaimed => true
+      :held(side) => side == result.side
+      :scored(by, _) => by != result.side
+      :loose(_) => false
+    }
+  }
+
+  // A play is credited to the players on court, and a free throw to those of its foul.
+  claim if succeeds {
+    if result.event is :free_throw(_) {
+      before.trips.first() is some(trip)
+        and result.side == trip.side
+        and result.lineups == trip.lineups
+    } else {
+      result.lineups == before.lineups
+    }
+  }
+
+  // A foul's free throws are owed to the other team.
+  claim if succeeds and result.event is :foul(foul) and foul.award != :nothing {
+    @trips.size == before.trips.size + 1 and any trip in @trips {
+      trip.side != result.side
+        and trip.award == foul.award
+        and trip.taken == 0
+        and trip.lineups == before.lineups
+    }
+  }
+
+  // While a free throw is due, nothing else is played but substitutions and technical fouls.
+  claim if succeeds {
+    before.trips.is_empty() or goes_on_during_free_throws(result.event)
+  }
+
+  // An offensive rebound continues the possession, and a defensive one gives the ball away.
+  claim if succeeds and result.event is :shot(Shot { outcome: :missed(_), .. }) {
+    @ball == :loose(result.side)
+  }
+
+  claim if succeeds and result.event is :rebound(rebound) {
+    before.ball is :loose(shot_by)
+      and rebound.is_offensive == (result.side == shot_by)
+      and result.possession == Possession { number: before.possession_count, side: shot_by }
+      and @ball == :held(result.side)
+  }
+
+  // A new possession begins only when the ball has changed hands or a period has begun.
+  claim if succeeds and result.possession is some(possession) {
+    @offense == possession.side
+      and @possession_count == possession.number
+      and possession.number
+        == before.possession_count + if before.offense == possession.side { 0 } else { 1 }
+      and if before.ball is :held(side) { possession.side == side }
+  }
+
+  claim if succeeds and result.possession is none {
+    @ball == before.ball
+      and @offense == before.offense
+      and @possession_count == before.possession_count
+  }
+
   play = @expand(@acting_side(code), code.action)
   @apply(play)
   play
@@ -238,6 +371,14 @@ fn Court.possession_of(self, side: Side) -> Possession {
 }
 
 fn Court.apply(edit self, play: Play) {
+  proved require @trips.is_empty() or goes_on_during_free_throws(play.event)
+  proved require play.possession.map(possession => possession.side)
+    == @offense_during(play.side, play.event)
+  proved require if play.event is :shot(_) { @ball.objection_to_using(play.side) is none }
+  proved require if play.event is :free_throw(attempt) {
+    @trips.first() is some(trip) and trip.kind == attempt.kind
+  }
+
   if play.possession is some(possession) {
     @possession_count = possession.number
     @offense = possession.side
@@ -263,6 +404,8 @@ fn Court.apply(edit self, play: Play) {
 }
 
 fn Court.apply_foul(edit self, fouled: Side, foul: Foul) {
+  proved require foul.kind == :technical or @trips.is_empty()
+
   if foul.kind != :technical { @ball = :held(fouled) }
   if foul.award == :nothing { return }
 
@@ -279,6 +422,8 @@ fn Court.apply_foul(edit self, fouled: Side, foul: Foul) {
 
 // Only the last free throw for a personal foul puts the ball in play.
 fn Court.apply_free_throw(edit self, attempt: FreeThrow) {
+  proved require @trips.first() is some(trip) and (trip.kind == :technical or @offense == trip.side)
+
   if not @trips[0].ends_with_next(attempt.is_made) {
     @trips[0].shooter = attempt.shooter
     @trips[0].taken += 1
