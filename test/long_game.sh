@@ -6,8 +6,8 @@ printf '%s\n' 'home Hawks' 23 11 4 1 2 3 'visitors Owls' 23 5 6 7 8 q1 > game
 awk 'BEGIN { for (i = 0; i < 30000; i++) print "jh 23m3 r11 11+2a4 3/1 2f23x2 + 1/3 m r4" }' >> game
 
 "$PROGRAM" game > account
-grep -qx 'Hawks: 60000 points in 30000 possessions' account
-grep -qx 'Owls: 30000 points in 30000 possessions' account
+grep -qx 'Hawks: 60,000 points in 30,000 possessions' account
+grep -qx 'Owls: 30,000 points in 30,000 possessions' account
 
 # The explicit codes give the same account.
 "$PROGRAM" game --only codes | "$PROGRAM" | cmp - account
