@@ -2,10 +2,12 @@
 //
 // Every code is about one team's action, and its other players are that team's or the opponents'.
 // So a code has just two readings. Each is tested against the state, and exactly one has to fit.
+part rules
+
 import ./codes { Action, Code, Shot }
 import ./fouls { Foul, Trip }
 import ./plays { Event, FreeThrow, Play, Possession, Rebound }
-import ./teams { Both, Jersey, Lineup, Roster, Side }
+import ./teams { Both, Jersey, Lineup, Roster, Side, is_drawn_from }
 
 pub type Ball =
   | unclaimed  // nobody has had it yet in this period
@@ -42,6 +44,13 @@ fn starters(roster: Roster) -> Lineup {
 pub fn Court.start_period(edit self) {
   claim succeeds == (old @trips).is_empty()
 
+  // Nobody has the ball when a period begins, and nothing else about the game changes.
+  claim if succeeds {
+    identical(self, Court { ..old self, ball: :unclaimed, offense: none })
+  } else {
+    identical(self, old self)
+  }
+
   if @trips.first() is some(trip) { fail Refusal.impossible(:free_throw_due(trip.side)) }
   @ball = :unclaimed
   @offense = none
@@ -67,34 +76,6 @@ pub type Refusal =
   | fits_neither(Both<Objection>)
   | fits_both(Both<Play>)
 
-spec fn Court.fits(self, code: Code, side: Side) -> Bool {
-  code.side != side.other() and @objection(side, code.action) is none
-}
-
-spec fn is_in(lineup: Lineup, player: Jersey?) -> Bool {
-  if player is some(jersey) { lineup.jerseys.has(jersey) } else { true }
-}
-
-spec fn names_only_players_on_court(event: Event, own: Lineup, opposing: Lineup) -> Bool {
-  match event {
-    :shot(Shot { shooter, outcome: :made(assist), .. }) =>
-      is_in(own, shooter) and is_in(own, assist)
-    :shot(Shot { shooter, outcome: :missed(block), .. }) =>
-      is_in(own, shooter) and is_in(opposing, block)
-    :free_throw(attempt) => is_in(own, attempt.shooter)
-    :rebound(rebound) => is_in(own, rebound.by)
-    :turnover(turnover) => is_in(own, turnover.by) and is_in(opposing, turnover.steal)
-    :foul(foul) => is_in(own, foul.by) and is_in(opposing, foul.on)
-    :jump_ball(by) => is_in(own, by)
-    :substitution(change) => is_in(own, change.leaving)
-    :new_lineup(_) => true
-  }
-}
-
-spec fn goes_on_during_free_throws(event: Event) -> Bool {
-  event is :free_throw(_) | :substitution(_) | :new_lineup(_) | :foul(Foul { kind: :technical, .. })
-}
-
 // Works out whose play this is, and moves the game on.
 pub fn Court.play(edit self, code: Code) -> Play {
   spec before = old self
@@ -103,20 +84,23 @@ pub fn Court.play(edit self, code: Code) -> Play {
   claim succeeds == (before.fits(code, :home) != before.fits(code, :visitors))
   claim if succeeds { before.fits(code, result.side) } else { identical(self, before) }
 
-  // Either team can rebound, so a rebound by a shared number is never guessed.
-  claim if code is Code { side: none, action: :rebound(by) } {
-    if is_in(before.lineups.home, by) and is_in(before.lineups.visitors, by) { fails }
-  }
+  // A shared number is never guessed.
+  claim if code.side is none and before.is_toss_up(code.action) { fails }
+
+  // A team letter is never overruled.
+  claim if succeeds and code.side is some(side) { result.side == side }
 
   // The ball does settle a shot by a shared number.
   claim if code is Code {
     side: none,
     action: :shot(Shot { shooter, outcome: :made(none) | :missed(none), .. }),
   } {
-    if before.ball.holder() is some(holder)
-        and before.trips.is_empty()
-        and is_in(before.lineups.of(holder), shooter) {
-      succeeds and result.side == holder
+    every side: Side {
+      if before.has_ball(side)
+          and before.trips.is_empty()
+          and is_in(before.lineups.of(side), shooter) {
+        succeeds and result.side == side
+      }
     }
   }
 
@@ -216,6 +200,8 @@ fn Court.acting_side(self, code: Code) -> Side {
 
 // Returns none if this team could have done this now.
 fn Court.objection(self, side: Side, action: Action) -> Objection? {
+  claim (result is none) == @could_make(side, action)
+
   @player_objection(side, action) else @timing_objection(side, action)
 }
 

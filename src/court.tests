@@ -188,3 +188,9 @@ test "a scorer who has left the court doesn't rule out a foul on the basket" {
   expect explicit("1+2 3/1 23fx1 3+1") == "h1+2 h3/h1 v23fx1 h3+1"
   expect explicit("1+2 3/1 23ffx1") fails Refusal.fits_both(_)
 }
+
+test "every kind of play that either team could have made needs its letter" {
+  expect explicit(
+    each("j23", "jh j", "23m2b11", "t", "23of11", "23f11x2", "1m2 23f11", "jh 23ff11", "jh 23tf")
+  ) fails Refusal.fits_both(_)
+}

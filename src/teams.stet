@@ -24,6 +24,11 @@ pub fn Both.of(self, side: Side) -> edit T {
   }
 }
 
+// Most other claims find a team's value by `of`, so they would all share a slip in it.
+pub proof fn each_side_has_its_own(both: Both<Int>) {
+  claim both.of(:home) == both.home and both.of(:visitors) == both.visitors
+}
+
 // A jersey number is kept as its digits, because 0 and 00 are different players.
 pub type Jersey = Text
 
@@ -54,6 +59,10 @@ pub fn Lineup.substituted(self, entering: Jersey, leaving: Jersey) -> Lineup? {
 
 // `players` gives each number's name, which may be empty, in the order that they were listed.
 pub data Roster { name: Text, players: Map<Jersey, Text> = Map() }
+
+pub spec fn is_drawn_from(lineup: Lineup, roster: Roster) -> Bool {
+  every jersey in lineup.jerseys { roster.players.has(jersey) }
+}
 
 // Returns the first five players listed, or none if there are fewer.
 pub fn Roster.starters(self) -> Lineup? { Lineup.of(@players.keys().first_items(5)) }

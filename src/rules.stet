@@ -1,0 +1,118 @@
+// The rules of play that the claims in court.stet hold the code to, written from NOTES.md.
+//
+// Nothing here is built into the program. Keep it from calling court.stet's checks, however alike
+// they look, or a slip in one of those would change the rule too.
+part of court
+
+// ---- Who could have made a play ----
+
+spec fn Court.fits(self, code: Code, side: Side) -> Bool {
+  code.side != side.other() and @could_make(side, code.action)
+}
+
+spec fn Court.could_make(self, side: Side, action: Action) -> Bool {
+  own = @lineups.of(side)
+  opposing = @lineups.of(side.other())
+  is_live = @trips.is_empty()
+  match action {
+    :shot(Shot { shooter, outcome: :made(assist), .. }) =>
+      is_live and @may_attack(side) and is_in(own, shooter) and is_in(own, assist)
+    :shot(Shot { shooter, outcome: :missed(block), .. }) =>
+      is_live and @may_attack(side) and is_in(own, shooter) and is_in(opposing, block)
+    :turnover(turnover) =>
+      is_live and @may_attack(side) and is_in(own, turnover.by) and is_in(opposing, turnover.steal)
+    :free_throw(named, _) =>
+      @trips.first() is some(trip) and trip.side == side and may_shoot(trip, own, named)
+    :rebound(by) => is_live and @ball is :loose(_) and is_in(own, by)
+    :jump_ball(by) => is_live and is_in(own, by)
+    :foul(foul) => @may_foul(side, foul) and is_in(own, foul.by) and is_in(opposing, foul.on)
+    :substitution(change) => is_in(own, change.leaving) and @is_on_bench(side, change.entering)
+    :new_lineup(five) => is_drawn_from(five, @rosters.of(side))
+  }
+}
+
+// This is true of a code that names nobody.
+spec fn is_in(lineup: Lineup, player: Jersey?) -> Bool {
+  if player is some(jersey) { lineup.jerseys.has(jersey) } else { true }
+}
+
+spec fn Court.is_on_both_sides(self, player: Jersey?) -> Bool {
+  is_in(@lineups.home, player) and is_in(@lineups.visitors, player)
+}
+
+spec fn Court.is_on_bench(self, side: Side, jersey: Jersey) -> Bool {
+  @rosters.of(side).players.has(jersey) and not is_in(@lineups.of(side), jersey)
+}
+
+spec fn Court.has_ball(self, side: Side) -> Bool {
+  @ball == :held(side) or @was_just_scored_on(side)
+}
+
+spec fn Court.was_just_scored_on(self, side: Side) -> Bool {
+  @ball is :scored(by, _) and by != side
+}
+
+spec fn Court.may_attack(self, side: Side) -> Bool { @has_ball(side) or @ball == :unclaimed }
+
+spec fn Court.may_foul(self, side: Side, foul: Foul) -> Bool {
+  match foul.kind {
+    :technical => true
+    :flagrant => @trips.is_empty()
+    :offensive => @trips.is_empty() and @may_attack(side)
+    :personal if foul.award == :one => @trips.is_empty() and @was_just_scored_on(side)
+    :personal => @trips.is_empty() and not @has_ball(side)
+  }
+}
+
+// A shooter who is known and still on court has to shoot. Otherwise the code names one on court.
+spec fn may_shoot(trip: Trip, own: Lineup, named: Jersey?) -> Bool {
+  if trip.shooter is not none and is_in(own, trip.shooter) {
+    named is none or named == trip.shooter
+  } else {
+    named is not none and is_in(own, named)
+  }
+}
+
+spec fn names_only_players_on_court(event: Event, own: Lineup, opposing: Lineup) -> Bool {
+  match event {
+    :shot(Shot { shooter, outcome: :made(assist), .. }) =>
+      is_in(own, shooter) and is_in(own, assist)
+    :shot(Shot { shooter, outcome: :missed(block), .. }) =>
+      is_in(own, shooter) and is_in(opposing, block)
+    :free_throw(attempt) => is_in(own, attempt.shooter)
+    :rebound(rebound) => is_in(own, rebound.by)
+    :turnover(turnover) => is_in(own, turnover.by) and is_in(opposing, turnover.steal)
+    :foul(foul) => is_in(own, foul.by) and is_in(opposing, foul.on)
+    :jump_ball(by) => is_in(own, by)
+    :substitution(change) => is_in(own, change.leaving)
+    :new_lineup(_) => true
+  }
+}
+
+spec fn goes_on_during_free_throws(event: Event) -> Bool {
+  event is :free_throw(_) | :substitution(_) | :new_lineup(_) | :foul(Foul { kind: :technical, .. })
+}
+
+// ---- When picking a team would be a guess ----
+// This is worked out apart from `could_make`, so that a mistake there can't hide a guess.
+
+// Nothing in the play tells the teams apart: not its numbers, and not the ball.
+spec fn Court.is_toss_up(self, action: Action) -> Bool {
+  nobody_has_ball = @ball is :unclaimed | :loose(_)
+  match action {
+    :rebound(by) | :jump_ball(by) => @is_on_both_sides(by)
+    :foul(foul) => @is_on_both_sides(foul.by)
+      and @is_on_both_sides(foul.on)
+      and (nobody_has_ball or foul.kind is :flagrant | :technical)
+    :shot(Shot { shooter, outcome: :made(other) | :missed(other), .. }) =>
+      nobody_has_ball and @is_on_both_sides(shooter) and @is_on_both_sides(other)
+    :turnover(turnover) =>
+      nobody_has_ball and @is_on_both_sides(turnover.by) and @is_on_both_sides(turnover.steal)
+    :substitution(change) => @is_on_both_sides(change.leaving)
+      and @is_on_bench(:home, change.entering)
+      and @is_on_bench(:visitors, change.entering)
+    :new_lineup(five) =>
+      is_drawn_from(five, @rosters.home) and is_drawn_from(five, @rosters.visitors)
+    :free_throw(_, _) => false  // Its foul says whose it is.
+  }
+}
