@@ -62,3 +62,87 @@ expect parse("vtf").action == :foul(Foul { kind: :technical, by: none, on: none,
 expect parse("5tf23") fails :unknown
 expect parse("5tfx1+1") fails :bad_award
 expect parse("5ffx0") fails :bad_award
+
+// The claims about plays start from a Code, so the tests below check that a word becomes the right
+// one. They spell each kind of code as README.md does, with and without each team letter.
+
+// Numbers that could be taken for each other, or for a shot's value or a foul's award.
+const own_numbers: List<Jersey> = ["0", "1", "23"]
+const other_numbers: List<Jersey> = ["00", "2"]
+
+// The letters in front of a code's first player, and of a teammate or an opponent after that.
+data Letters { side: Side?, first: Text = "", teammate: Text = "", opponent: Text = "" }
+
+const letterings: List<Letters> = [
+  Letters { side: none },
+  Letters { side: :home, first: "h" },
+  Letters { side: :visitors, first: "v" },
+  Letters { side: :home, teammate: "h", opponent: "v" },
+  Letters { side: :visitors, first: "v", teammate: "v", opponent: "h" },
+]
+
+fn expect_code(word: Str, side: Side?, action: Action) {
+  expect parse(word) == Code { side, action }
+  expect parse(word.upper_ascii()) == Code { side, action }
+}
+
+test "a code with one player is read as it was typed" {
+  by = each(own_numbers)
+  (side, letter) = each((none, ""), (some(Side.home), "h"), (some(Side.visitors), "v"))
+  for value in [ShotValue(2), 3] {
+    made = Shot { shooter: by, value, outcome: :made(none) }
+    expect_code("{letter}{by}+{value}", side, :shot(made))
+    expect_code("{letter}{by}m{value}", side, :shot(Shot { ..made, outcome: :missed(none) }))
+  }
+
+  for (player, written) in [(some(by), "{letter}{by}"), (none, "{letter}")] {
+    expect_code("{written}+1", side, :free_throw(player, true))
+    expect_code("{written}m1", side, :free_throw(player, false))
+    expect_code("r{written}", side, :rebound(player))
+    expect_code("j{written}", side, :jump_ball(player))
+    expect_code("{written}t", side, :turnover(Turnover { by: player, steal: none }))
+    for (ending, award) in [("", Award.one), ("x0", :nothing), ("x1", :one), ("x2", :two)] {
+      technical = Foul { kind: :technical, by: player, on: none, award }
+      expect_code("{written}tf{ending}", side, :foul(technical))
+    }
+  }
+}
+
+test "a code with two players is read as it was typed" {
+  (by, other, letters) = (each(own_numbers), each(other_numbers), each(letterings))
+  first = "{letters.first}{by}"
+  (teammate, opponent) = ("{letters.teammate}{other}", "{letters.opponent}{other}")
+  for value in [ShotValue(2), 3] {
+    assisted = Shot { shooter: by, value, outcome: :made(other) }
+    blocked = Shot { shooter: by, value, outcome: :missed(other) }
+    expect_code("{first}+{value}a{teammate}", letters.side, :shot(assisted))
+    expect_code("{first}m{value}b{opponent}", letters.side, :shot(blocked))
+  }
+
+  expect_code("{first}ts{opponent}", letters.side, :turnover(Turnover { by, steal: other }))
+  change = Substitution { entering: by, leaving: other }
+  expect_code("{first}/{teammate}", letters.side, :substitution(change))
+}
+
+const foul_spellings: List<(Text, Text, FoulKind, Award)> = [
+  ("f", "", :personal, :nothing),
+  ("f", "x0", :personal, :nothing),
+  ("f", "x1", :personal, :one),
+  ("f", "x2", :personal, :two),
+  ("f", "x3", :personal, :three),
+  ("f", "x1+1", :personal, :one_and_one),
+  ("of", "", :offensive, :nothing),
+  ("ff", "", :flagrant, :two),
+  ("ff", "x1", :flagrant, :one),
+  ("ff", "x2", :flagrant, :two),
+  ("ff", "x3", :flagrant, :three),
+]
+
+test "a foul is read as it was typed" {
+  (by, on, letters) = (each(own_numbers), each(other_numbers), each(letterings))
+  for (middle, ending, kind, award) in foul_spellings {
+    word = "{letters.first}{by}{middle}{letters.opponent}{on}{ending}"
+    expect_code(word, letters.side, :foul(Foul { kind, by, on, award }))
+    expect_code("{by}{middle}{ending}", none, :foul(Foul { kind, by, on: none, award }))
+  }
+}

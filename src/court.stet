@@ -90,6 +90,22 @@ pub fn Court.play(edit self, code: Code) -> Play {
   // A team letter is never overruled.
   claim if succeeds and code.side is some(side) { result.side == side }
 
+  // The play is the one that was typed.
+  claim if succeeds { result.event.is_as_typed(code.action) }
+
+  // A fouled player is filled in only for an and-one, and is the one who scored.
+  claim if succeeds
+      and code.action is :foul(Foul { on: none, .. })
+      and result.event is :foul(foul) {
+    if before.is_foul_on_basket(result.side, foul)
+        and before.ball is :scored(by, scorer)
+        and is_in(before.lineups.of(by), scorer) {
+      foul.on == scorer
+    } else {
+      foul.on is none
+    }
+  }
+
   // The ball does settle a shot by a shared number.
   claim if code is Code {
     side: none,

@@ -1,5 +1,5 @@
 // A play with everything that the analyst left out filled in, and its explicit code.
-import ./codes { Shot, Substitution, Turnover }
+import ./codes { Action, Shot, Substitution, Turnover }
 import ./fouls { Award, Foul, FoulKind }
 import ./teams { Both, Jersey, Lineup, Side }
 
@@ -16,6 +16,24 @@ pub type Event =
   | jump_ball(Jersey?)
   | substitution(Substitution)
   | new_lineup(Lineup)
+
+// The same kind of play, with the same players, value, outcome and award. Only a free throw's
+// shooter and a fouled player may be filled in, and only if the code left them out.
+pub spec fn Event.is_as_typed(self, typed: Action) -> Bool {
+  match typed {
+    :shot(shot) => self == :shot(shot)
+    :free_throw(named, is_made) => self is :free_throw(attempt)
+      and attempt.is_made == is_made
+      and (named is none or named == attempt.shooter)
+    :rebound(by) => self is :rebound(rebound) and rebound.by == by
+    :turnover(turnover) => self == :turnover(turnover)
+    :foul(written) => self is :foul(foul)
+      and foul == Foul { ..written, on: written.on else foul.on }
+    :jump_ball(by) => self == :jump_ball(by)
+    :substitution(change) => self == :substitution(change)
+    :new_lineup(five) => self == :new_lineup(five)
+  }
+}
 
 // An unbroken run of plays, within a period, in which one team has the ball. Both teams'
 // possessions are numbered together, from 1.

@@ -64,6 +64,10 @@ spec fn Court.may_foul(self, side: Side, foul: Foul) -> Bool {
   }
 }
 
+spec fn Court.is_foul_on_basket(self, side: Side, foul: Foul) -> Bool {
+  foul.kind != :technical and foul.award == :one and @was_just_scored_on(side)
+}
+
 // A shooter who is known and still on court has to shoot. Otherwise the code names one on court.
 spec fn may_shoot(trip: Trip, own: Lineup, named: Jersey?) -> Bool {
   if trip.shooter is not none and is_in(own, trip.shooter) {
