@@ -4,10 +4,10 @@
 // So a code has just two readings. Each is tested against the state, and exactly one has to fit.
 part rules
 
-import ./codes { Action, Code, Shot }
+import ./codes { Action, Code, Shot, Substitution }
 import ./fouls { Foul, Trip }
 import ./plays { Event, FreeThrow, Play, Possession, Rebound }
-import ./teams { Both, Jersey, Lineup, Roster, Side, is_drawn_from }
+import ./teams { Both, Jersey, Lineup, Roster, Side, are_drawn_from, is_drawn_from }
 
 pub type Ball =
   | unclaimed  // nobody has had it yet in this period
@@ -23,6 +23,10 @@ pub type Court {
   possession_count: Int = 0,
   offense: Side? = none,  // whose the latest possession was, or none if this period hasn't had one
 }
+  // Everyone on court is on their team's roster, and so was everyone at a foul.
+  claim are_drawn_from(@lineups, @rosters)
+  claim every trip in @trips { are_drawn_from(trip.lineups, @rosters) }
+
   // While a miss is loose, the possession is still the shooting team's.
   claim if @ball is :loose(shot_by) { @offense == shot_by }
 
@@ -33,6 +37,15 @@ pub type Court {
   }
 
 pub fn Court.new(take rosters: Both<Roster>) -> Court {
+  claim identical(result.rosters, old rosters)
+
+  // The first five on each roster start.
+  claim every side: Side {
+    is_permutation(result.lineups.of(side).jerseys, result.rosters.of(side).players.keys()[..5])
+  }
+
+  claim result.ball == :unclaimed and result.trips.is_empty() and result.possession_count == 0
+
   lineups = Both { home: starters(rosters.home), visitors: starters(rosters.visitors) }
   Court { rosters, lineups }
 }
@@ -127,6 +140,18 @@ pub fn Court.play(edit self, code: Code) -> Play {
       before.lineups.of(result.side),
       before.lineups.of(result.side.other()),
     )
+  }
+
+  // Only a substitution or a new lineup changes who is on court, and just for the players named.
+  claim identical(@rosters, before.rosters)
+  claim if succeeds {
+    own = @lineups.of(result.side)
+    @lineups.of(result.side.other()) == before.lineups.of(result.side.other())
+      and match code.action {
+        :substitution(change) => is_after_substitution(own, before.lineups.of(result.side), change)
+        :new_lineup(five) => own == five
+        else => own == before.lineups.of(result.side)
+      }
   }
 
   // Only the team with the ball shoots or turns it over.
@@ -380,6 +405,9 @@ fn Court.apply(edit self, play: Play) {
   proved require if play.event is :free_throw(attempt) {
     @trips.first() is some(trip) and trip.kind == attempt.kind
   }
+
+  proved require if play.event is :substitution(change) { @is_on_bench(play.side, change.entering) }
+  proved require if play.event is :new_lineup(five) { is_drawn_from(five, @rosters.of(play.side)) }
 
   if play.possession is some(possession) {
     @possession_count = possession.number

@@ -120,3 +120,12 @@ spec fn Court.is_toss_up(self, action: Action) -> Bool {
     :free_throw(_, _) => false  // Its foul says whose it is.
   }
 }
+
+// ---- What a play changes ----
+
+spec fn is_after_substitution(now: Lineup, was: Lineup, change: Substitution) -> Bool {
+  every jersey: Jersey {
+    now.jerseys.has(jersey)
+      == (jersey == change.entering or (was.jerseys.has(jersey) and jersey != change.leaving))
+  }
+}

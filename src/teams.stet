@@ -38,9 +38,23 @@ pub fn is_jersey(text: Str) -> Bool { not text.is_empty() and text.bytes.all(c =
 pub type Lineup { pub readonly jerseys: List<Jersey> }
   claim @jerseys.size == 5
   claim every jersey in @jerseys { @jerseys.count(other => other == jersey) == 1 }
+  claim @jerseys.is_sorted()
+
+// So one five's points are never split between two lineups.
+pub proof fn same_five_are_equal(a: Lineup, b: Lineup) {
+  require every jersey: Jersey { a.jerseys.has(jersey) == b.jerseys.has(jersey) }
+
+  claim a == b
+
+  same_members_sorted(a.jerseys, b.jerseys, (x, y) => x < y)
+}
 
 // Returns none unless these are five different numbers.
 pub fn Lineup.of(jerseys: [Jersey]) -> Lineup? {
+  claim (result is not none)
+    == (jerseys.size == 5 and every jersey in jerseys { jerseys.count_of(jersey) == 1 })
+  claim if result is some(lineup) { is_permutation(lineup.jerseys, jerseys) }
+
   sorted = jerseys.sorted()
   if sorted.size != 5 or sorted.any(jersey => sorted.count(other => other == jersey) > 1) {
     return none
@@ -62,6 +76,10 @@ pub data Roster { name: Text, players: Map<Jersey, Text> = Map() }
 
 pub spec fn is_drawn_from(lineup: Lineup, roster: Roster) -> Bool {
   every jersey in lineup.jerseys { roster.players.has(jersey) }
+}
+
+pub spec fn are_drawn_from(lineups: Both<Lineup>, rosters: Both<Roster>) -> Bool {
+  is_drawn_from(lineups.home, rosters.home) and is_drawn_from(lineups.visitors, rosters.visitors)
 }
 
 // Returns the first five players listed, or none if there are fewer.
