@@ -5,7 +5,7 @@
 part rules
 
 import ./codes { Action, Code, Shot, Substitution }
-import ./fouls { Foul, Trip }
+import ./fouls { Award, Foul, Trip }
 import ./plays { Event, FreeThrow, Play, Possession, Rebound }
 import ./teams { Both, Jersey, Lineup, Roster, Side, are_drawn_from, is_drawn_from }
 
@@ -27,8 +27,11 @@ pub type Court {
   claim are_drawn_from(@lineups, @rosters)
   claim every trip in @trips { are_drawn_from(trip.lineups, @rosters) }
 
-  // While a miss is loose, the possession is still the shooting team's.
-  claim if @ball is :loose(shot_by) { @offense == shot_by }
+  // While a miss is loose, or just after a basket, the possession is still the shooting team's.
+  claim if @ball is :loose(shot_by) | :scored(shot_by, _) { @offense == shot_by }
+
+  // A foul's free throws are never left waiting once they've all been taken.
+  claim every trip in @trips { 0 <= trip.taken < most_free_throws(trip.award) }
 
   // Only technical free throws can come between a foul and its own, and the fouled team has the
   // ball meanwhile.
@@ -164,6 +167,9 @@ pub fn Court.play(edit self, code: Code) -> Play {
     }
   }
 
+  // Who has the ball next. Every later team is inferred from this.
+  claim if succeeds { @ball == before.ball_after(result) }
+
   // A play is credited to the players on court, and a free throw to those of its foul.
   claim if succeeds {
     if result.event is :free_throw(_) {
@@ -182,6 +188,25 @@ pub fn Court.play(edit self, code: Code) -> Play {
         and trip.award == foul.award
         and trip.taken == 0
         and trip.lineups == before.lineups
+    }
+  }
+
+  // Which free throws are due next, in what order, and who takes them.
+  claim if succeeds { @trips == before.trips_after(result) }
+  claim if succeeds and result.event is :free_throw(attempt) {
+    before.trips.first() is some(trip)
+      and may_shoot(trip, before.lineups.of(trip.side), attempt.shooter)
+      and (attempt.number, attempt.kind, attempt.award) == (trip.taken + 1, trip.kind, trip.award)
+  }
+
+  // No team gets a free throw that it wasn't awarded, or loses one except by missing the first of a
+  // one-and-one.
+  claim if succeeds {
+    every side: Side {
+      free_throws_owed(@trips, side)
+        == free_throws_owed(before.trips, side)
+          + free_throws_awarded(result, side)
+          - free_throws_used(result, side)
     }
   }
 
@@ -209,6 +234,14 @@ pub fn Court.play(edit self, code: Code) -> Play {
       and possession.number
         == before.possession_count + if before.offense == possession.side { 0 } else { 1 }
       and if before.ball is :held(side) { possession.side == side }
+  }
+
+  // Whose possession a play is in. An and-one is in its basket's.
+  claim if succeeds { result.possession?.side == before.possession_side(result) }
+  claim if succeeds
+      and result.event is :foul(foul)
+      and before.is_foul_on_basket(result.side, foul) {
+    result.possession?.number == before.possession_count
   }
 
   claim if succeeds and result.possession is none {
@@ -422,7 +455,10 @@ fn Court.apply(edit self, play: Play) {
       :loose(side)
     }
     :free_throw(attempt) => @apply_free_throw(attempt)
-    :foul(foul) => @apply_foul(side.other(), foul)
+    :foul(foul) => {
+      if foul.kind != :technical { @ball = :held(side.other()) }
+      @award_free_throws(side.other(), foul)
+    }
     :rebound(_) | :jump_ball(_) => @ball = :held(side)
     :turnover(_) => @ball = :held(side.other())
     :substitution(change) => {
@@ -433,10 +469,9 @@ fn Court.apply(edit self, play: Play) {
   }
 }
 
-fn Court.apply_foul(edit self, fouled: Side, foul: Foul) {
-  proved require foul.kind == :technical or @trips.is_empty()
+fn Court.award_free_throws(edit self, fouled: Side, foul: Foul) {
+  proved require foul.kind == :technical or (@trips.is_empty() and @ball == :held(fouled))
 
-  if foul.kind != :technical { @ball = :held(fouled) }
   if foul.award == :nothing { return }
 
   // Technical free throws are shot before any others, in the order of their fouls.

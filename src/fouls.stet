@@ -31,6 +31,7 @@ pub table can_award(kind: FoulKind, award: Award) -> Bool {
 
 // `by` is none only for a technical foul on the bench or the coach.
 pub data Foul { kind: FoulKind, by: Jersey?, on: Jersey?, award: Award = :nothing }
+  where can_award(kind, award)
 
 // The free throws for one foul.
 pub data Trip {

@@ -129,3 +129,89 @@ spec fn is_after_substitution(now: Lineup, was: Lineup, change: Substitution) ->
       == (jersey == change.entering or (was.jerseys.has(jersey) and jersey != change.leaving))
   }
 }
+
+spec fn Court.ball_after(self, play: Play) -> Ball {
+  match play.event {
+    :shot(Shot { shooter, outcome: :made(_), .. }) => :scored(play.side, shooter)
+    :shot(Shot { outcome: :missed(_), .. }) => :loose(play.side)
+    :rebound(_) | :jump_ball(_) => :held(play.side)
+    :foul(Foul { kind: :technical, .. }) | :free_throw(FreeThrow { kind: :technical, .. }) => @ball
+    :turnover(_) | :foul(_) => :held(play.side.other())
+    :free_throw(attempt) if attempt.kind == :personal and is_last(attempt) => if attempt.is_made {
+      :scored(play.side, none)
+    } else {
+      :loose(play.side)
+    }
+    :free_throw(_) => :held(play.side)
+    :substitution(_) | :new_lineup(_) => @ball
+  }
+}
+
+// A play belongs to whoever had the ball, or had just missed. Failing that, it's the attacker's.
+spec fn Court.possession_side(self, play: Play) -> Side? {
+  match play.event {
+    :substitution(_) | :new_lineup(_) => none
+    :foul(Foul { kind: :technical, .. }) | :free_throw(FreeThrow { kind: :technical, .. }) => none
+    :shot(_) | :free_throw(_) | :turnover(_) | :foul(Foul { kind: :offensive, .. }) => play.side
+    :foul(foul) if @is_foul_on_basket(play.side, foul) => play.side.other()
+    :foul(_) | :rebound(_) | :jump_ball(_) => match @ball {
+      :held(side) | :loose(side) => side
+      :scored(by, _) => by.other()
+      :unclaimed => if play.event is :foul(_) { play.side.other() } else { play.side }
+    }
+  }
+}
+
+// ---- Free throws ----
+
+spec fn most_free_throws(award: Award) -> Int {
+  match award {
+    :nothing => 0
+    :one => 1
+    :two | :one_and_one => 2
+    :three => 3
+  }
+}
+
+spec fn is_last(attempt: FreeThrow) -> Bool {
+  attempt.number == most_free_throws(attempt.award)
+    or (attempt.award == :one_and_one and not attempt.is_made)
+}
+
+spec fn Court.trips_after(self, play: Play) -> [Trip] {
+  match play.event {
+    :foul(Foul { kind, award, on, .. }) if award != :nothing => {
+      trip = Trip { side: play.side.other(), kind, award, shooter: on, lineups: @lineups }
+
+      // A technical foul's go ahead of a personal or flagrant foul's, but behind other technicals.
+      if @trips.last() is some(waiting) and waiting.kind != :technical {
+        @trips[..@trips.size - 1] + [trip, waiting]
+      } else {
+        @trips + [trip]
+      }
+    }
+    :free_throw(attempt) if @trips.first() is some(trip) => if is_last(attempt) {
+      @trips[1..]
+    } else {
+      [Trip { ..trip, shooter: attempt.shooter, taken: attempt.number }] + @trips[1..]
+    }
+    else => @trips
+  }
+}
+
+spec fn free_throws_owed(trips: [Trip], side: Side) -> Int {
+  trips.sum(trip => if trip.side == side { most_free_throws(trip.award) - trip.taken } else { 0 })
+}
+
+spec fn free_throws_awarded(play: Play, side: Side) -> Int {
+  if play.side != side and play.event is :foul(foul) { most_free_throws(foul.award) } else { 0 }
+}
+
+spec fn free_throws_used(play: Play, side: Side) -> Int {
+  if play.side != side { return 0 }
+  match play.event {
+    :free_throw(FreeThrow { award: :one_and_one, number: 1, is_made: false, .. }) => 2
+    :free_throw(_) => 1
+    else => 0
+  }
+}
