@@ -1,6 +1,7 @@
 // Reads one of the analyst's codes, knowing nothing about the state of the game.
 import scan
 import ./fouls { Award, Foul, FoulKind, can_award }
+import ./marks { begins_like_a_mark }
 import ./teams { Jersey, Lineup, Side }
 
 pub type ShotValue = Int where 2 <= it <= 3
@@ -33,6 +34,9 @@ pub table CodeError | message: Str {
 }
 
 pub fn parse(word: Str) -> Code {
+  // A mark is never taken for a play.
+  claim if begins_like_a_mark(word) { fails }
+
   lowered = word.lower_ascii()
   var reader = Reader { scanner: scan.new(lowered), side: none }
   action = reader.action()
@@ -49,6 +53,8 @@ type Role = own | opposing
 type Reader { scanner: scan.Scanner, side: Side? }
 
 fn Reader.action(edit self) -> Action {
+  claim if begins_like_a_mark(old @scanner.rest) { fails }
+
   if @scanner.eat("r") { return :rebound(@optional_player(:own)) }
   if @scanner.eat("j") { return :jump_ball(@optional_player(:own)) }
 
@@ -58,6 +64,8 @@ fn Reader.action(edit self) -> Action {
   if @scanner.eat("/") { return @substitution(actor) }
   if actor is none and @scanner.eat("=") { return @new_lineup() }
   for kind in FoulKind.all {
+    invariant if begins_like_a_mark(old @scanner.rest) { @scanner.rest == old @scanner.rest }
+
     if @scanner.eat(kind.letters) { return @foul(actor, kind) }
   }
 
@@ -116,6 +124,8 @@ fn Reader.new_lineup(edit self) -> Action {
 
 // Reads a team letter and a number, either of which may be left out.
 fn Reader.optional_player(edit self, role: Role) -> Jersey? {
+  claim if begins_like_a_mark(old @scanner.rest) { @scanner.rest == old @scanner.rest }
+
   if @team_letter() is some(named) {
     acting = if role == :own { named } else { named.other() }
     if @side == acting.other() { fail CodeError.letters_disagree }
@@ -135,7 +145,11 @@ fn Reader.player_after(edit self, marker: Str, role: Role) -> Jersey? {
 }
 
 fn Reader.team_letter(edit self) -> Side? {
+  claim if begins_like_a_mark(old @scanner.rest) { @scanner.rest == old @scanner.rest }
+
   for side in Side.all {
+    invariant if begins_like_a_mark(old @scanner.rest) { @scanner.rest == old @scanner.rest }
+
     if @scanner.eat(side.letter) { return side }
   }
 

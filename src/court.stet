@@ -17,7 +17,7 @@ pub type Ball =
 
 pub type Court {
   pub readonly rosters: Both<Roster>,
-  lineups: Both<Lineup>,
+  pub readonly lineups: Both<Lineup>,
   ball: Ball = :unclaimed,
   trips: List<Trip> = [],  // the free throws that are due, in the order that they'll be taken
   possession_count: Int = 0,
@@ -136,7 +136,8 @@ pub fn Court.play(edit self, code: Code) -> Play {
     }
   }
 
-  // Nobody plays from the bench.
+  // Nobody plays from the bench, or from outside the roster.
+  claim if succeeds { result.is_within(@rosters) }
   claim if succeeds {
     names_only_players_on_court(
       result.event,

@@ -14,16 +14,57 @@ pub type Game {
   court: Court,
   clock: TimeLeft? = none,  // the latest mark in this period
 }
+  // So the tables, which list the players on the roster, leave out no scorer.
+  claim every play in plays_in(@periods) { play.is_within(@court.rosters) }
+
+pub spec fn Period.plays(self) -> List<Play> { @entries.filter_map(entry => entry.as_play()) }
+
+pub spec fn plays_in(periods: [Period]) -> List<Play> { periods.flat_map(period => period.plays()) }
+
+// Every word that isn't a clock mark or a period's is a code.
+spec fn is_code(word: [u8]) -> Bool { not marks.begins_like_a_mark(word) }
+
+spec fn codes_in(lines: [Str]) -> List<List<u8>> {
+  lines.flat_map(line => line.bytes.cut('#').0.word_list().filter(word => is_code(word)))
+}
+
+spec fn is_read_from(play: Play, word: [u8]) -> Bool {
+  word.size <= Size.max_items()
+    and is_utf8(word)
+    and codes.parse(word) returns code
+    and code.side != play.side.other()
+    and play.event.is_as_typed(code.action)
+}
+
+// There's one play for each code, in the same order.
+spec fn are_read_from(plays: [Play], words: [List<u8>]) -> Bool {
+  plays.size == words.size and every index, play in plays { is_read_from(play, words[index]) }
+}
 
 // The first mistake in a file. The message begins with where it is.
 pub data Mistake { message: Text }
 
 pub fn read(text: Str) -> Game {
+  // No play is dropped, repeated, made up or moved.
+  claim if succeeds {
+    all_lines = text.lines()
+    start = all_lines.find_where(line => starts_period(line)) else all_lines.size
+    are_read_from(plays_in(result.periods), codes_in(all_lines[start..]))
+  }
+
   lines = text.lines()
   first_period = lines.find_where(line => starts_period(line)) else lines.size
   var game = Game(read_rosters(lines[..first_period]))
   for line_index in first_period..lines.size {
+    invariant are_read_from(plays_in(game.periods), codes_in(lines[first_period..line_index]))
+
+    spec words = lines[line_index].bytes.cut('#').0.word_list()
     for word_index, word in words_of(lines[line_index]) {
+      invariant are_read_from(
+        plays_in(game.periods),
+        codes_in(lines[first_period..line_index]) + words[..word_index].filter(it => is_code(it)),
+      )
+
       game.add(word) catch e {
         reason = match e {
           codes.CodeError(error) => "{error.message}"
@@ -40,7 +81,11 @@ pub fn read(text: Str) -> Game {
 }
 
 // A comment runs from # to the end of its line.
-fn words_of(line: Str) -> List<Str> { line.cut('#').0.words().list() }
+fn words_of(line: Str) -> List<Str> {
+  claim result.map(word => word.bytes) == line.bytes.cut('#').0.word_list()
+
+  line.cut('#').0.words().list()
+}
 
 fn starts_period(line: Str) -> Bool {
   words_of(line).first() is some(word) and marks.period_number(word) is not none
@@ -62,14 +107,27 @@ fn Game.new(take rosters: Both<Roster>) -> Game { Game { periods: [], court: Cou
 pub fn Game.rosters(self) -> read Both<Roster> { @court.rosters }
 
 pub fn Game.plays(self) -> List<Play> {
+  claim result == plays_in(@periods)
+
   @periods.flat_map(period => period.entries.filter_map(entry => entry.as_play()))
 }
 
 fn Entry.as_play(self) -> Play? {
+  claim every play: Play { (result == play) == (self == :play(play)) }
+
   if self is :play(play) { play } else { none }
 }
 
 fn Game.add(edit self, word: Str) {
+  // A code adds its play to the end of the game, and a mark adds none.
+  spec before = plays_in(old @periods)
+  claim if succeeds and not is_code(word) { plays_in(@periods) == before }
+  claim if succeeds and is_code(word) {
+    plays_in(@periods).last() is some(play)
+      and plays_in(@periods) == before + [play]
+      and is_read_from(play, word)
+  }
+
   if marks.parse(word) is some(mark) {
     @add_mark(mark)
   } else {
@@ -79,6 +137,12 @@ fn Game.add(edit self, word: Str) {
 }
 
 fn Game.add_mark(edit self, mark: Mark) {
+  claim plays_in(@periods) == plays_in(old @periods)
+
+  // The same players stay on court, and a clock mark has no effect on play at all.
+  claim @court.lineups == old @court.lineups
+  claim if mark is :clock(_) { identical(@court, old @court) }
+
   match mark {
     :period(number) => {
       expected = @periods.size + 1
@@ -96,6 +160,10 @@ fn Game.add_mark(edit self, mark: Mark) {
 }
 
 fn Game.record(edit self, take entry: Entry) {
+  proved require if entry is :play(play) { play.is_within(@court.rosters) }
+  claim plays_in(@periods)
+    == plays_in(old @periods) + if old entry is :play(play) { [play] } else { [] }
+
   edit period = @periods.last() else panic("the first word after the rosters starts a period")
   period.entries.push(entry)
 }

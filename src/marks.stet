@@ -22,8 +22,12 @@ pub fn MarkError.message(self) -> Text {
   }
 }
 
+pub spec fn begins_like_a_mark(word: [u8]) -> Bool { word.first() is some('@' | 'q' | 'Q') }
+
 // Returns none if the word isn't a mark.
 pub fn parse(word: Str) -> Mark? {
+  claim if succeeds and result is not none { begins_like_a_mark(word) }
+
   if word.strip_prefix("@") is some(time) {
     return :clock(parse_time(time) else fail MarkError.bad_clock)
   }

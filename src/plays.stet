@@ -1,7 +1,7 @@
 // A play with everything that the analyst left out filled in, and its explicit code.
 import ./codes { Action, Shot, Substitution, Turnover }
 import ./fouls { Award, Foul, FoulKind }
-import ./teams { Both, Jersey, Lineup, Side }
+import ./teams { Both, Jersey, Lineup, Roster, Side, are_drawn_from }
 
 // `number` counts from 1 among the free throws for one foul.
 pub data FreeThrow { shooter: Jersey, is_made: Bool, number: Int, kind: FoulKind, award: Award }
@@ -44,6 +44,15 @@ pub data Play {
   event: Event,
   lineups: Both<Lineup>,    // the players who are credited with the play
   possession: Possession?,  // none for a play that has nothing to do with the ball
+}
+
+// The shooter, if there is one, and both lineups are on their teams' rosters.
+pub spec fn Play.is_within(self, rosters: Both<Roster>) -> Bool {
+  are_drawn_from(@lineups, rosters) and match @event {
+    :shot(shot) => rosters.of(@side).players.has(shot.shooter)
+    :free_throw(attempt) => rosters.of(@side).players.has(attempt.shooter)
+    else => true
+  }
 }
 
 pub type Points = Int where 1 <= it <= 3
