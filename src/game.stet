@@ -17,9 +17,13 @@ pub type Game {
   // So the tables, which list the players on the roster, leave out no scorer.
   claim every play in plays_in(@periods) { play.is_within(@court.rosters) }
 
-pub spec fn Period.plays(self) -> List<Play> { @entries.filter_map(entry => entry.as_play()) }
+pub spec fn plays_among(entries: [Entry]) -> List<Play> {
+  entries.filter_map(entry => entry.as_play())
+}
 
-pub spec fn plays_in(periods: [Period]) -> List<Play> { periods.flat_map(period => period.plays()) }
+pub spec fn plays_in(periods: [Period]) -> List<Play> {
+  periods.flat_map(period => plays_among(period.entries))
+}
 
 // Every word that isn't a clock mark or a period's is a code.
 spec fn is_code(word: [u8]) -> Bool { not marks.begins_like_a_mark(word) }

@@ -2,27 +2,64 @@
 import unicode
 import ./codes { Shot, Turnover }
 import ./fouls { Foul }
-import ./game { Game, Period }
+import ./game { Game, plays_among, plays_in }
 import ./plays { FreeThrow, Play, Possession, Rebound }
+import ./points { score_of, worth }
 import ./teams { Both, Jersey, Roster }
 
 pub fn report(game: Game) -> Text {
   rosters = game.rosters()
   var text = "{rosters.home.name} (home) against {rosters.visitors.name}\n"
   var score = Both { home: 0, visitors: 0 }
-  for index, period in game.periods {
+  for index in 0..game.periods.size {
+    invariant is_score_after(score, plays_in(game.periods[..index]))
+
     text.add("\nPeriod {index + 1}\n")
-    text.add(period_table(period, rosters, edit score))
+    text.add(unicode.format_table(period_rows(game, index, edit score), []))
   }
 
   text
 }
 
-fn period_table(period: Period, rosters: Both<Roster>, edit score: Both<Int>) -> Text {
+spec fn is_score_after(score: Both<Int>, plays: [Play]) -> Bool {
+  score.home == score_of(plays, :home) and score.visitors == score_of(plays, :visitors)
+}
+
+// A play that scores has the whole game's score so far beside it, and any other has nothing.
+spec fn shows_score(row: [Text], play: Play, so_far: [Play]) -> Bool {
+  row.get(2) is some(cell)
+    and if worth(play, play.side) == 0 {
+      cell == ""
+    } else {
+      cell == "{score_of(so_far, :home)}-{score_of(so_far, :visitors)}"
+    }
+}
+
+// Below the headings, there's one row for each play.
+spec fn has_row_for_each(rows: [List<Text>], plays: [Play], earlier: [Play]) -> Bool {
+  rows.size == plays.size + 1 and every index, play in plays {
+    shows_score(rows[index + 1], play, earlier + plays[..index + 1])
+  }
+}
+
+fn period_rows(game: Game, index: Size, edit score: Both<Int>) -> List<List<Text>> {
+  require index < game.periods.size
+  spec earlier = plays_in(game.periods[..index])
+  proved require is_score_after(score, earlier)
+  claim is_score_after(score, plays_in(game.periods[..index + 1]))
+  claim has_row_for_each(result, plays_among(game.periods[index].entries), earlier)
+
+  rosters = game.rosters()
+  entries = game.periods[index].entries
   var rows: List<List<Text>> = [["Possession", "Clock", "Score", "Team", "Play"]]
   var clock = ""  // A mark is shown beside the play that follows it.
   var latest_possession: Possession? = none
-  for entry in period.entries {
+  for at, entry in entries {
+    spec done = plays_among(entries[..at])
+
+    invariant is_score_after(score, earlier + done)
+    invariant has_row_for_each(rows, done, earlier)
+
     match entry {
       :clock(time) => clock = time.text()
       :play(play) => {
@@ -44,7 +81,7 @@ fn period_table(period: Period, rosters: Both<Roster>, edit score: Both<Int>) ->
     }
   }
 
-  unicode.format_table(rows, [])
+  rows
 }
 
 fn describe(play: Play, rosters: Both<Roster>) -> Text {

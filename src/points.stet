@@ -16,7 +16,7 @@ pub type TeamPoints {
   claim @allowed.values().sum() == @opponent_score
 
 // What a play is worth to a team by the rules of basketball, stated apart from `Play.basket`.
-spec fn worth(play: Play, side: Side) -> Int {
+pub spec fn worth(play: Play, side: Side) -> Int {
   if play.side != side { return 0 }
   match play.event {
     :shot(shot) => if shot.outcome is :made(_) { shot.value } else { 0 }
@@ -24,6 +24,8 @@ spec fn worth(play: Play, side: Side) -> Int {
     else => 0
   }
 }
+
+pub spec fn score_of(plays: [Play], side: Side) -> Int { plays.sum(play => worth(play, side)) }
 
 spec fn is_shot_by(play: Play, jersey: Jersey) -> Bool {
   match play.event {
@@ -35,8 +37,8 @@ spec fn is_shot_by(play: Play, jersey: Jersey) -> Bool {
 
 pub fn TeamPoints.of(plays: [Play], side: Side) -> TeamPoints {
   // So what one team allows is what the other scores.
-  claim result.score == plays.sum(play => worth(play, side))
-  claim result.opponent_score == plays.sum(play => worth(play, side.other()))
+  claim result.score == score_of(plays, side)
+  claim result.opponent_score == score_of(plays, side.other())
 
   // No point goes to the wrong player or the wrong five.
   claim every jersey: Jersey {
