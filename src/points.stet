@@ -1,6 +1,6 @@
 // Adds up one team's points, by player and by lineup.
 import ./plays { Play }
-import ./teams { Jersey, Lineup, Side }
+import ./teams { Both, Jersey, Lineup, Roster, Side }
 
 pub type TeamPoints {
   pub readonly score: Int = 0,
@@ -14,6 +14,7 @@ pub type TeamPoints {
   claim @by_player.values().sum() == @score
   claim @scored.values().sum() == @score
   claim @allowed.values().sum() == @opponent_score
+  claim @scored.keys() == @allowed.keys()
 
 // What a play is worth to a team by the rules of basketball, stated apart from `Play.basket`.
 pub spec fn worth(play: Play, side: Side) -> Int {
@@ -35,6 +36,24 @@ spec fn is_shot_by(play: Play, jersey: Jersey) -> Bool {
   }
 }
 
+pub spec fn points_of_player(plays: [Play], side: Side, jersey: Jersey) -> Int {
+  plays.sum(play => if is_shot_by(play, jersey) { worth(play, side) } else { 0 })
+}
+
+// Going down the roster finds every point once, since every scorer is on it once.
+pub proof fn roster_has_every_point(plays: [Play], side: Side, rosters: Both<Roster>) {
+  require every play in plays { play.is_within(rosters) }
+
+  spec jerseys = rosters.of(side).players.keys()
+  claim jerseys.sum(jersey => points_of_player(plays, side, jersey)) == score_of(plays, side)
+
+  if plays.last() is some(last) {
+    roster_has_every_point(plays[..plays.size - 1], side, rosters)
+    prove jerseys.sum(jersey => if is_shot_by(last, jersey) { worth(last, side) } else { 0 })
+      == worth(last, side)
+  }
+}
+
 pub fn TeamPoints.of(plays: [Play], side: Side) -> TeamPoints {
   // So what one team allows is what the other scores.
   claim result.score == score_of(plays, side)
@@ -42,8 +61,7 @@ pub fn TeamPoints.of(plays: [Play], side: Side) -> TeamPoints {
 
   // No point goes to the wrong player or the wrong five.
   claim every jersey: Jersey {
-    (result.by_player.get(jersey) else 0)
-      == plays.sum(play => if is_shot_by(play, jersey) { worth(play, side) } else { 0 })
+    (result.by_player.get(jersey) else 0) == points_of_player(plays, side, jersey)
   }
 
   claim every five: Lineup {
