@@ -3,6 +3,7 @@
 import random
 import ./explicit
 import ./game
+import ./narrative
 import ./points_report
 
 // Team 0 is at home. Most numbers are on both rosters, so that the shared ones keep changing.
@@ -15,6 +16,12 @@ const rosters: List<List<Text>> = [
 
 data Score { team: Int, scorer: Text, points: Int, fives: List<Text> }
 
+// The free throws for one foul. There's no shooter if the foul's code named none.
+data Trip { team: Int, shooter: Text?, award: Text, fives: List<Text>, is_technical: Bool = false }
+
+// What the play-by-play has beside a play's description.
+data Margin { possession: Text, clock: Text, score: Text = "", team: Int }
+
 type Simulation {
   rng: random.Rng,
   on_court: List<List<Text>>,
@@ -24,6 +31,10 @@ type Simulation {
   possessions: List<Int> = [],  // the team that had each one
   scores: List<Score> = [],
   used_fives: List<List<Text>> = [[], []],
+  technicals_due: List<Trip> = [],
+  tenths_left: Int = 0,
+  margins: List<Margin> = [],
+  unshown_possession: Text = "",  // it's shown beside its first play
 }
 
 fn Simulation.one_in(edit self, n: Int) -> Bool { @rng.below(n) == 0 }
@@ -39,79 +50,183 @@ fn Simulation.letter_if_shared(self, team: Int, number: Text) -> Text {
   if @on_court[1 - team].has(number) { letters[team] } else { "" }
 }
 
-fn Simulation.write(edit self, typed: Str, spelled_out: Str) {
+fn Simulation.write_mark(edit self, mark: Str) {
+  @typed.push(mark)
+  @spelled_out.push(mark)
+}
+
+// Returns the time that was marked, or nothing.
+fn Simulation.maybe_mark_clock(edit self) -> Text {
+  if not @one_in(4) { return "" }
+  @tenths_left -= @rng.below(@tenths_left / 3 + 1)
+  seconds = @tenths_left / 10
+  fraction = if @tenths_left % 10 == 0 { "" } else { ".{@tenths_left % 10}" }
+  time = "{seconds / 60}:{(seconds % 60).zero_pad(2)}{fraction}"
+  @write_mark("@{time}")
+  time
+}
+
+fn Simulation.write(edit self, team: Int, typed: Str, spelled_out: Str, in_possession: Bool) {
+  clock = @maybe_mark_clock()
+  possession = if in_possession { replace(edit @unshown_possession, "") } else { "" }
+  @margins.push(Margin { possession, clock, team })
   @typed.push(typed)
   @spelled_out.push(spelled_out)
 }
 
-fn Simulation.write_play(edit self, typed: Str, spelled_out: Str) {
-  @write(typed, spelled_out)
-  for team, five in @fives() { @used_fives[team].push_unique(five) }
+// Writes a play that's credited to the players who are on court now.
+fn Simulation.write_play(
+  edit self,
+  team: Int,
+  typed: Str,
+  spelled_out: Str,
+  in_possession: Bool = true,
+) {
+  @write(team, typed, spelled_out, in_possession)
+  for side, five in @fives() { @used_fives[side].push_unique(five) }
 }
 
-fn Simulation.maybe_substitute(edit self, staying: Str = "") {
+// Credits the play that was just written.
+fn Simulation.score(edit self, take score: Score) {
+  @scores.push(score)
+  totals = [0, 1].map(team => @scores.sum(it => if it.team == team { it.points } else { 0 }))
+  @margins[@margins.size - 1].score = "{totals[0]}-{totals[1]}"
+}
+
+fn Simulation.maybe_substitute(edit self) {
   while @one_in(3) {
     team = @rng.below(2)
-    leaving = @anyone(team)
-    if leaving == staying { return }
-    entering = rosters[team].filter(number => not @on_court[team].has(number))[@rng.below(3)]
-    fits_both = @on_court[1 - team].has(leaving)
-      and rosters[1 - team].has(entering)
-      and not @on_court[1 - team].has(entering)
-    letter = letters[team]
-    @write(
-      "{if fits_both { letter } else { "" }}{entering}/{leaving}",
-      "{letter}{entering}/{letter}{leaving}",
-    )
-    @on_court[team] = @on_court[team].filter(number => number != leaving) + [entering]
+    if @one_in(6) { @send_on_new_five(team) } else { @substitute(team) }
   }
 }
 
-// Returns true if the offense keeps the ball.
-fn Simulation.rebound(edit self) -> Bool {
-  team = @rng.below(2)
-  number = @anyone(team)
+fn Simulation.substitute(edit self, team: Int) {
+  leaving = @anyone(team)
+  entering = rosters[team].filter(number => not @on_court[team].has(number))[@rng.below(3)]
+  fits_both = @on_court[1 - team].has(leaving)
+    and rosters[1 - team].has(entering)
+    and not @on_court[1 - team].has(entering)
   letter = letters[team]
-  if @one_in(5) {
-    @write_play("r{letter}", "r{letter}")
-  } else if @one_in(5) {
-    // A foul in the fight for the ball gives it to the other team.
-    @write_play("{@letter_if_shared(team, number)}{number}f", "{letter}{number}f")
-    return team != @offense
+  typed = "{if fits_both { letter } else { "" }}{entering}/{leaving}"
+  @write(team, typed, "{letter}{entering}/{letter}{leaving}", in_possession: false)
+  @on_court[team] = @on_court[team].filter(number => number != leaving) + [entering]
+}
+
+fn Simulation.send_on_new_five(edit self, team: Int) {
+  var five = copy rosters[team]
+  @rng.shuffle(edit five)
+  five.truncate(5)
+  fits_both = five.all(number => rosters[1 - team].has(number))
+  typed = "{if fits_both { letters[team] } else { "" }}={five.join(",")}"
+  @write(team, typed, "{letters[team]}={five.sorted().join(",")}", in_possession: false)
+  @on_court[team] = five
+}
+
+// What may come between any two plays, even while a miss is loose or a free throw is due.
+fn Simulation.maybe_interrupt(edit self) {
+  @maybe_substitute()
+  if @one_in(8) {
+    @technical_fouls()
+    @maybe_substitute()
+  }
+}
+
+fn Simulation.call_technical(edit self) {
+  team = @rng.below(2)
+  letter = letters[team]
+  number = if @one_in(2) { @anyone(team) } else { "" }
+  needed_letter = if number.is_empty() { letter } else { @letter_if_shared(team, number) }
+  award = ["0", "1", "1", "2"][@rng.below(4)]
+  typed = "{needed_letter}{number}tf{if award == "1" { "" } else { "x{award}" }}"
+  @write_play(team, typed, "{letter}{number}tfx{award}", in_possession: false)
+  trip = Trip { team: 1 - team, shooter: none, award, fives: @fives(), is_technical: true }
+  @technicals_due.push(trip)
+}
+
+// Calls a technical foul, and shoots for it and for any more that are called meanwhile.
+fn Simulation.technical_fouls(edit self) {
+  @call_technical()
+  while not @technicals_due.is_empty() { _ = @free_throws(@technicals_due.remove(0)) }
+}
+
+// Returns true if the offense keeps the ball.
+fn Simulation.jump_ball(edit self, team: Int) -> Bool {
+  letter = letters[team]
+  if @one_in(2) {
+    @write_play(team, "j{letter}", "j{letter}")
   } else {
-    @write_play("r{@letter_if_shared(team, number)}{number}", "r{letter}{number}")
+    number = @anyone(team)
+    @write_play(team, "j{@letter_if_shared(team, number)}{number}", "j{letter}{number}")
   }
 
   team == @offense
 }
 
-// Returns true if the last one went in. `name_shooter` is for a foul whose code didn't.
-fn Simulation.free_throws(
-  edit self,
-  team: Int,
-  shooter: Text,
-  award: Str,
-  name_shooter: Bool = false,
-) -> Bool {
-  fives = @fives()
-  count = if award == "1+1" { 2 } else { award.to_int() else panic("an award is a number") }
-  var is_made = false
-  for attempt in 0..count {
-    @maybe_substitute(staying: shooter)
-    is_made = not @one_in(3)
-    mark = if is_made { "+" } else { "m" }
-    @write(
-      if name_shooter and attempt == 0 { "{shooter}{mark}1" } else { mark },
-      "{letters[team]}{shooter}{mark}1",
-    )
-    if is_made {
-      @scores.push(Score { team, scorer: shooter, points: 1, fives })
+// Returns true if the offense keeps the ball.
+fn Simulation.rebound(edit self) -> Bool {
+  @maybe_interrupt()
+  team = @rng.below(2)
+  number = @anyone(team)
+  letter = letters[team]
+  if @one_in(5) {
+    @write_play(team, "r{letter}", "r{letter}")
+  } else if @one_in(5) {
+    // A foul in the fight for the ball gives it to the other team.
+    @write_play(team, "{@letter_if_shared(team, number)}{number}f", "{letter}{number}f")
+    return team != @offense
+  } else if @one_in(5) {
+    return @jump_ball(team)
+  } else {
+    @write_play(team, "r{@letter_if_shared(team, number)}{number}", "r{letter}{number}")
+  }
+
+  team == @offense
+}
+
+// Shoots for the foul that was just written. Returns true if the last one went in.
+fn Simulation.go_to_the_line(edit self, shooter: Text?, award: Str) -> Bool {
+  @free_throws(Trip { team: @offense, shooter, award, fives: @fives() })
+}
+
+fn Simulation.free_throws(edit self, trip: Trip) -> Bool {
+  is_one_and_one = trip.award == "1+1"
+  count = if is_one_and_one { 2 } else { trip.award.to_int() else panic("an award is a number") }
+  var at_the_line = trip.shooter, is_made = false
+  for _ in 0..count {
+    if trip.is_technical {
+      @maybe_substitute()
+      if @one_in(5) { @call_technical() }
+    } else {
+      @maybe_interrupt()
     }
 
-    if award == "1+1" and not is_made { break }
+    // The analyst names the shooter only if the foul didn't, or the shooter has left the court.
+    known = @on_court[trip.team].first_where(number => number == at_the_line).map(it => "{it}")
+    shooter = known else @anyone(trip.team)
+    at_the_line = shooter
+    is_made = not @one_in(3)
+    mark = if is_made { "+" } else { "m" }
+    typed = if known is none { "{shooter}{mark}1" } else { mark }
+    @write(trip.team, typed, "{letters[trip.team]}{shooter}{mark}1", not trip.is_technical)
+    if is_made {
+      @score(Score { team: trip.team, scorer: shooter, points: 1, fives: trip.fives })
+    }
+
+    if is_one_and_one and not is_made { break }
   }
 
   is_made
+}
+
+// Returns true if the offense keeps the ball.
+fn Simulation.and_one(edit self, scorer: Text) -> Bool {
+  @maybe_interrupt()
+  defense = 1 - @offense
+  defender = @anyone(defense)
+  shooter: Text? = if @on_court[@offense].has(scorer) { scorer } else { none }
+  on = if shooter is none { "" } else { "{letters[@offense]}{scorer}" }
+  @write_play(defense, "{defender}fx1", "{letters[defense]}{defender}f{on}x1")
+  not @go_to_the_line(shooter, "1") and @rebound()
 }
 
 // Plays one attack, and returns true if the same team has the ball after it.
@@ -122,7 +237,7 @@ fn Simulation.attack(edit self) -> Bool {
   defender = @anyone(defense)
   (own, opposing) = (letters[offense], letters[defense])
   value = 2 + @rng.below(2)
-  match @rng.below(12) {
+  match @rng.below(13) {
     0..=2 => {
       passer = @anyone(offense)
       (typed_assist, assist) = if passer == player {
@@ -131,51 +246,92 @@ fn Simulation.attack(edit self) -> Bool {
         ("a{passer}", "a{own}{passer}")
       }
 
-      @write_play("{player}+{value}{typed_assist}", "{own}{player}+{value}{assist}")
-      @scores.push(Score { team: offense, scorer: player, points: value, fives: @fives() })
-      if not @one_in(4) { return false }
-      @write_play("{defender}fx1", "{opposing}{defender}f{own}{player}x1")
-      not @free_throws(offense, player, "1") and @rebound()
+      @write_play(offense, "{player}+{value}{typed_assist}", "{own}{player}+{value}{assist}")
+      @score(Score { team: offense, scorer: player, points: value, fives: @fives() })
+      @one_in(4) and @and_one(player)
     }
     3..=4 => {
-      @write_play("{player}m{value}", "{own}{player}m{value}")
+      @write_play(offense, "{player}m{value}", "{own}{player}m{value}")
       @rebound()
     }
     5 => {
-      @write_play("{player}m2b{defender}", "{own}{player}m2b{opposing}{defender}")
+      @write_play(offense, "{player}m2b{defender}", "{own}{player}m2b{opposing}{defender}")
       @rebound()
     }
     6 => {
-      @write_play("{player}ts{defender}", "{own}{player}ts{opposing}{defender}")
+      @write_play(offense, "{player}ts{defender}", "{own}{player}ts{opposing}{defender}")
       false
     }
     7 => {
       code = ["t", "{player}t", "{player}of"][@rng.below(3)]
-      @write_play(code, "{own}{code}")
+      @write_play(offense, code, "{own}{code}")
       false
     }
     8 => {
-      @write_play("{defender}f", "{opposing}{defender}f")
+      @write_play(defense, "{defender}f", "{opposing}{defender}f")
       true
     }
     9 => {
       award = ["2", "3", "1+1"][@rng.below(3)]
-      @write_play("{defender}f{player}x{award}", "{opposing}{defender}f{own}{player}x{award}")
-      not @free_throws(offense, player, award) and @rebound()
+      @write_play(
+        defense,
+        "{defender}f{player}x{award}",
+        "{opposing}{defender}f{own}{player}x{award}",
+      )
+      not @go_to_the_line(player, award) and @rebound()
     }
     10 => {
       letter = @letter_if_shared(defense, defender)
-      @write_play("{letter}{defender}ff{player}", "{opposing}{defender}ff{own}{player}x2")
-      _ = @free_throws(offense, player, "2")
+      @write_play(defense, "{letter}{defender}ff{player}", "{opposing}{defender}ff{own}{player}x2")
+      _ = @go_to_the_line(player, "2")
       true
     }
+    11 => @jump_ball(@rng.below(2))
     else => {
-      team = @rng.below(2)
-      @write_play("{letters[team]}tf", "{letters[team]}tfx1")
-      _ = @free_throws(1 - team, @anyone(1 - team), "1", name_shooter: true)
+      @technical_fouls()
       true
     }
   }
+}
+
+fn Simulation.begin_possession(edit self) {
+  @possessions.push(@offense)
+  @unshown_possession = "{@possessions.size} T{@offense}"
+}
+
+// Returns true if the team that had the ball first keeps it.
+fn Simulation.first_play(edit self) -> Bool {
+  if @one_in(2) { return @jump_ball(@offense) }
+  player = @anyone(@offense)
+  typed = "{@letter_if_shared(@offense, player)}{player}m2"
+  @write_play(@offense, typed, "{letters[@offense]}{player}m2")
+  @rebound()
+}
+
+fn Simulation.play_period(edit self, number: Int) {
+  @write_mark("q{number}")
+  @tenths_left = 6000
+  @offense = @rng.below(2)
+  for turn in 0..1 + @rng.below(12) {
+    @begin_possession()
+    @maybe_interrupt()
+    var keeps_ball = if turn == 0 { @first_play() } else { @attack() }
+    while keeps_ball {
+      @maybe_substitute()
+      keeps_ball = @attack()
+    }
+
+    @offense = 1 - @offense
+  }
+
+  // A miss at the buzzer has no rebound, and a mark after the last play is beside none.
+  if @one_in(3) {
+    @begin_possession()
+    player = @anyone(@offense)
+    @write_play(@offense, "{player}m3", "{letters[@offense]}{player}m3")
+  }
+
+  _ = @maybe_mark_clock()
 }
 
 fn simulate_game(seed: u64) -> Simulation {
@@ -184,19 +340,7 @@ fn simulate_game(seed: u64) -> Simulation {
     on_court: rosters.map(roster => copy roster[..5]),
   }
 
-  for period in 1..=4 {
-    played.write("q{period}", "q{period}")
-    played.offense = played.rng.below(2)
-    jump = "j{letters[played.offense]}"
-    played.write_play(jump, jump)
-    for _ in 0..1 + played.rng.below(12) {
-      played.possessions.push(played.offense)
-      played.maybe_substitute()
-      while played.attack() { played.maybe_substitute() }
-      played.offense = 1 - played.offense
-    }
-  }
-
+  for number in 1..=4 { played.play_period(number) }
   played
 }
 
@@ -225,8 +369,24 @@ fn with_margin(scored: Int, allowed: Int) -> Text {
   "{scored} {allowed} {if scored > allowed { "+" } else { "" }}{scored - allowed}"
 }
 
+fn single_spaced(text: Str) -> Text { text.words().list().join(" ") }
+
+// Returns what each play has to the left of its description.
+fn margins_of(play_by_play: Str) -> List<Text> {
+  var margins = List<Text>(), width = 0
+  for line in play_by_play.lines()[1..] {
+    if line.starts_with("Possession") {
+      width = line.size - "Play".size
+    } else if not (line.is_empty() or line.starts_with("Period")) {
+      margins.push(single_spaced(line.first_bytes(width)))
+    }
+  }
+
+  margins
+}
+
 fn words_without_comments(text: Str) -> Text {
-  text.lines().map(line => line.cut('#').0).join(" ").words().list().join(" ")
+  single_spaced(text.lines().map(line => line.cut('#').0).join(" "))
 }
 
 test "the shortest codes expand to what really happened" (seed: u64) {
@@ -243,6 +403,9 @@ test "the shortest codes expand to what really happened" (seed: u64) {
   expect possessions
     == List.filled_by(played.possessions.size, i => " possession {i + 1}, T{played.possessions[i]}")
 
-  expect points_report.report(account).words().list().join(" ")
+  expect margins_of(narrative.report(account))
+    == played.margins.map(it => single_spaced("{it.possession} {it.clock} {it.score} T{it.team}"))
+
+  expect single_spaced(points_report.report(account))
     == "{played.expected_points(0)} {played.expected_points(1)}"
 }
