@@ -109,6 +109,12 @@ pub fn Court.play(edit self, code: Code) -> Play {
   // The play is the one that was typed.
   claim if succeeds { result.event.is_as_typed(code.action) }
 
+  // With its team and all of its players spelled out, the code would have given the same play.
+  claim if succeeds {
+    before.could_make(result.side, result.event.spelled_out())
+      and before.expand(result.side, result.event.spelled_out()) == result
+  }
+
   // A fouled player is filled in only for an and-one, and is the one who scored.
   claim if succeeds
       and code.action is :foul(Foul { on: none, .. })

@@ -1,7 +1,5 @@
 import ./game
-import ./narrative
-import ./points_report
-import ./samples { sample_rosters }
+import ./samples { expect_round_trip, sample_rosters }
 
 const every_kind_of_code = """
   q1 @10:00 h=23,11,1,2,4 j1 23m3 rh11 11+2a4 @9:41 23fx1 3/1 m r5 23ts2 23f 3m2b5 rh t
@@ -26,13 +24,6 @@ test "each possession has a line, and each number has its team" {
     h2tfx0 v5+3  # possession 6, Owls
 
     """
-}
-
-fn expect_round_trip(original: Game) {
-  again = game.read(report(original))
-  expect again.periods == original.periods
-  expect narrative.report(again) == narrative.report(original)
-  expect points_report.report(again) == points_report.report(original)
 }
 
 test "the explicit codes read back as the same game" {

@@ -1,4 +1,5 @@
-import ./samples { sample_rosters }
+import random
+import ./samples { expect_round_trip, sample_rosters }
 
 // Returns what's wrong with a game that has these codes, which start on line 17.
 fn mistake_in(text: Str) -> Text {
@@ -41,4 +42,48 @@ test "the clock only runs down within a period" {
 
 test "a period can't end with a free throw due" {
   expect mistake_in("q1 5f1x2 + q2") == "line 17, code 4 (q2): a free throw is due for Hawks"
+}
+
+// In these, N stands for a number and T for a team letter.
+const code_shapes = """
+  N+2 N+3aN Nm3 Nm2bN rN rT Nt NtsN t tsN jN jT N/N N/N T=23,11,4,30,N T=23,11,N,N,4 + m N+1 Nm1
+  Nf NfN Nfx1 NfNx1 Nfx2 NfNx3 NfNx1+1 Nof NofN Nff NffN Nffx1 NffNx3 Ntf Ttfx0 Ttfx2
+  """
+
+fn random_code(edit rng: random.Rng) -> Text {
+  shapes = code_shapes.words().list()
+  var code = ""
+  for c in shapes[rng.below(shapes.size)].chars {
+    if c == 'T' or (c == 'N' and rng.below(6) == 0) { code.add(["h", "v"][rng.below(2)]) }
+    if c == 'N' {
+      code.add(["23", "11", "1", "2", "3", "4", "5", "6", "7", "30"][rng.below(10)])
+    } else if c != 'T' {
+      code.push_char(c)
+    }
+  }
+
+  code
+}
+
+// Each code that a refusal suggests has to give the play that it stands for.
+fn expect_suggestions_work(game: Game, readings: Both<Play>) {
+  for play in [readings.home, readings.visitors] {
+    var corrected = copy game
+    corrected.add(play.explicit_code())
+    expect corrected.plays().last() == play
+  }
+}
+
+// This keeps whichever random codes are accepted, so it reaches games that no simulation would.
+test "any game that's accepted reads back the same from its explicit codes" (seed: u64) {
+  var rng = random.new(seed), game = read("{sample_rosters}q1")
+  for _ in 0..300 {
+    word = if rng.below(40) == 0 { "q{game.periods.size + 1}" } else { random_code(edit rng) }
+    game.add(word) catch e {
+      if e is Refusal(:fits_both(readings)) { expect_suggestions_work(game, readings) }
+    }
+  }
+
+  expect game.plays().size >= 10
+  expect_round_trip(game)
 }

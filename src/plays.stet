@@ -35,6 +35,20 @@ pub spec fn Event.is_as_typed(self, typed: Action) -> Bool {
   }
 }
 
+// The code's action with every player filled in, as `Play.explicit_code` writes it.
+pub spec fn Event.spelled_out(self) -> Action {
+  match self {
+    :shot(shot) => :shot(shot)
+    :free_throw(attempt) => :free_throw(attempt.shooter, attempt.is_made)
+    :rebound(rebound) => :rebound(rebound.by)
+    :turnover(turnover) => :turnover(turnover)
+    :foul(foul) => :foul(foul)
+    :jump_ball(by) => :jump_ball(by)
+    :substitution(change) => :substitution(change)
+    :new_lineup(five) => :new_lineup(five)
+  }
+}
+
 // An unbroken run of plays, within a period, in which one team has the ball. Both teams'
 // possessions are numbered together, from 1.
 pub data Possession { number: Int, side: Side }

@@ -1,4 +1,8 @@
 // What the tests of several modules share.
+import ./explicit
+import ./game { Game }
+import ./narrative
+import ./points_report
 
 // Both teams start with a 23 and an 11, and have a 30 on the bench. The home team's 4 starts, and
 // the visitors' doesn't. This takes 16 lines.
@@ -21,3 +25,13 @@ pub const sample_rosters = """
   30 Weber
 
   """
+
+// The explicit codes, read back in, give the same game.
+pub fn expect_round_trip(original: Game) {
+  codes = explicit.report(original)
+  again = game.read(codes)
+  expect again.periods == original.periods
+  expect explicit.report(again) == codes
+  expect narrative.report(again) == narrative.report(original)
+  expect points_report.report(again) == points_report.report(original)
+}
