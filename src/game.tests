@@ -19,6 +19,21 @@ test "a mistake is reported with its place and its reason" {
   expect read("") fails Mistake { message: "there's no \"home\" roster" }
 }
 
+// Returns why the last of these codes is refused.
+fn reason_for(codes: Str) -> Text { mistake_in("q1 {codes}").cut_text("): ").1 else "no mistake" }
+
+test reason_for {
+  "h1/2"       => "1 is already on court for Hawks"
+  "v9/5"       => "9 isn't on the roster of Owls"
+  "jh h1f"     => "the ball is with Hawks, so their foul is an offensive one, as in 5of"
+  "jh +"       => "no free throw is due"
+  "5f1x2 h2+1" => "Lin #1 is at the line"
+  "5fx2 h+"    => "the shooter's number is needed, as in 23+1"
+  "jh v5fx1"   => "a foul gives one free throw only just after the other team's basket"
+  "@7:5"       => "write the clock as @7:05 or @0:03.4"
+  "qx"         => "this isn't a code"
+}
+
 test "periods come in order, and each starts with nobody holding the ball" {
   expect mistake_in("q2") == "line 17, code 1 (q2): the next period is q1"
   expect mistake_in("q1 q1") == "line 17, code 2 (q1): the next period is q2"

@@ -30,3 +30,8 @@ expect last_described("5f1x1+1 +") == "Lin #1 makes the first of a one-and-one"
 expect last_described("5ff") == "Tanaka #5 commits a flagrant foul, for 2 free throws and the ball"
 expect last_described("htf") == "The bench commits a technical foul, for 1 free throw"
 expect last_described("htf 5+1") == "Tanaka #5 makes technical free throw 1 of 1"
+
+test "a play has the latest mark before it, and a mark after a period's last play isn't shown" {
+  text = report(game.read("{sample_rosters}q1 @9:00 @8:00 1+2 @7:00 q2 5+2"))
+  expect text.contains("8:00") and not text.contains("9:00") and not text.contains("7:00")
+}
