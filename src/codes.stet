@@ -148,8 +148,6 @@ fn Reader.team_letter(edit self) -> Side? {
   claim if begins_like_a_mark(old @scanner.rest) { @scanner.rest == old @scanner.rest }
 
   for side in Side.all {
-    invariant if begins_like_a_mark(old @scanner.rest) { @scanner.rest == old @scanner.rest }
-
     if @scanner.eat(side.letter) { return side }
   }
 

@@ -12,8 +12,6 @@ pub fn report(game: Game) -> Text {
   var text = "{rosters.home.name} (home) against {rosters.visitors.name}\n"
   var score = Both { home: 0, visitors: 0 }
   for index in 0..game.periods.size {
-    invariant is_score_after(score, plays_in(game.periods[..index]))
-
     text.add("\nPeriod {index + 1}\n")
     text.add(unicode.format_table(period_rows(game, index, edit score), []))
   }
