@@ -132,6 +132,11 @@ fn Game.add(edit self, word: Str) {
       and is_read_from(play, word)
   }
 
+  // That play is the court's, so it follows the rules of play.
+  claim if succeeds and is_code(word) {
+    any Court.play(_, _) returned play { plays_in(@periods).last() == play }
+  }
+
   if marks.parse(word) is some(mark) {
     @add_mark(mark)
   } else {
@@ -146,6 +151,7 @@ fn Game.add_mark(edit self, mark: Mark) {
   // The same players stay on court, and a clock mark has no effect on play at all.
   claim @court.lineups == old @court.lineups
   claim if mark is :clock(_) { identical(@court, old @court) }
+  claim if succeeds and mark is :period(_) { Court.start_period returned _ }
 
   match mark {
     :period(number) => {
