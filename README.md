@@ -65,19 +65,31 @@ Any number can have `h` (home) or `v` (visitors) in front. You need that only if
 The explicit codes are themselves a game file. NOTES.md has the finer rules.
 
 ## What's proved
-For any code, in any state of play:
-- The code is accepted exactly when one team, and not the other, passes the checks for that play. A rebound by a number that both teams have on court is refused unless it has a team letter. A plain shot by a player of the team with the ball goes to that team, unless a free throw is due.
-- Every player who shoots, assists, blocks, rebounds, steals, fouls, is fouled, loses the ball or gets a jump ball is on court for the right team. A lineup is always five different numbers.
-- Nobody shoots or turns the ball over while the other team has it, or while a miss has no rebound.
-- An offensive rebound stays in the possession of the miss and leaves that team with the ball, and no new possession begins while they hold it in that period.
-- A foul's free throws are owed to the other team. While one is due, only free throws, lineup changes and technical fouls are accepted, and the period can't end.
+The proofs begin once a word has been read as a code, and end at the cells of the printed tables. They hold the program to src/rules.stet, which states the rules of play apart from the code that applies them. They don't rule out a panic.
 
-For any list of plays:
-- A team's score is the worth of its made shots and free throws. Its player points and its lineup points each add up to that score, and the points that its lineups allow add up to the other team's.
-- Each player has just the points that they shot, and each lineup just those of the plays credited to it.
+For any code, in any state of play:
+- **Whose play it is.** The code is accepted exactly when those rules allow it for one team and not the other, and a team letter is never overruled. Apart from that, a code with no letter is refused whenever neither its numbers nor the ball tell the teams apart. That covers rebounds, jump balls, fouls over a loose ball, flagrant and technical fouls, substitutions, new lineups and a period's first play.
+- **It's the play that was typed:** the same kind, players, value and award, made or missed. The only players filled in are a free throw's shooter, and the scorer as the one fouled on an and-one. Spelling out the team and those players would give the same play.
+- **Who is on court.** Every player who shoots, assists, blocks, rebounds, steals, fouls, is fouled, loses the ball or gets a jump ball is on court for the right team. A lineup is always five different numbers from the roster, starting with the first five. Only a substitution or a new lineup changes it, and just as the code says.
+- **Who has the ball.** Nobody shoots or turns the ball over while the other team has it, or while a miss has no rebound. A basket, a turnover or a foul gives it to the other team, a rebound or a jump ball to the team that got it, and a technical foul leaves it alone. The last free throw for a personal foul counts as a basket or a miss, and after a flagrant foul's the shooters keep the ball. Nobody has it when a period begins.
+- **Possessions.** An offensive rebound stays in the possession of the miss and leaves that team with the ball, and no new possession begins while they hold it in that period. An and-one is in its basket's possession, and technical fouls, their free throws and lineup changes are in none.
+- **Free throws.** The other team gets just as many as the foul gave, less the second of a one-and-one whose first misses. Technical ones come first, in the order of their fouls. A shooter who is known and on court takes them, and they're credited to the lineups at the foul. While one is due, only free throws, lineup changes and technical fouls are accepted, and the period can't end.
+
+For any file that's accepted:
+- The game has one play for each code, in the same order, from the line where play begins. Finding that line is only tested.
+- A team's score is the worth of its made shots and free throws. Each player has just the points that they shot, and each lineup just those of the plays credited to it. The same five are always one lineup.
+- Every scorer is on the roster. The rows of the player table and of the lineup table each add up to their total, which is the team's score, and the points allowed add up to the other team's.
+- The play-by-play has one row for each play, and the score beside a basket is the whole game's so far.
+
+## What's checked as it runs
+A foul can only give a number of free throws that its kind allows.
 
 ## What's only tested
-- Reading the rosters, codes and clock marks, and all that's printed, including that the explicit codes read back as the same game.
-- The remaining rules of play: who has the ball after a basket, a turnover, a foul or a free throw, which team a foul or a substitution can belong to, who is on court after a substitution, and who takes how many free throws in what order.
+- Reading a word as a code, and reading the rosters and the marks, including that periods come in order and the clock runs down.
+- The rest of what's printed: descriptions, names and labels, the possession and clock columns, +/-, each team's heading with its count of possessions, the tables' layout and the reasons for refusals. So is which lineups are listed when they have no points, and in what order.
+- That the explicit codes, as text, read back as the same game.
 
-Besides examples, the tests play out random games whose truth is known, write them in the shortest codes, and compare the explicit codes, possessions and points.
+Besides examples, the tests:
+- spell each kind of code, with and without team letters.
+- play out random games whose truth is known, write them in the shortest codes, and compare the explicit codes, possessions, clock, running score and points. These have held balls, technical fouls while a free throw is due or a miss is loose, and shooters who leave the court.
+- build games from whichever random codes are accepted, and read their explicit codes back in.
