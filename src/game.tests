@@ -46,6 +46,11 @@ test "comments, blank lines and Windows line endings are skipped" {
   expect game.periods[0].entries.size == 1
 }
 
+test "a comment or a player's name ends at a lone carriage return" {
+  expect read("{sample_rosters}q1 1+2 # nice\r5+3\r").plays().size == 2
+  expect read("{sample_rosters}8 Kim\r9 Roy\n").rosters().visitors.players.has("9")
+}
+
 test "rosters alone are a game that hasn't started" { expect read(sample_rosters).periods == [] }
 
 test "the clock only runs down within a period" {
