@@ -51,6 +51,31 @@ test "a comment or a player's name ends at a lone carriage return" {
   expect read("{sample_rosters}8 Kim\r9 Roy\n").rosters().visitors.players.has("9")
 }
 
+// All that Unicode says must end a line.
+const line_endings: List<Text> = [
+  "\n",
+  "\r\n",
+  "\r",
+  "\u{b}",
+  "\u{c}",
+  "\u{85}",
+  "\u{2028}",
+  "\u{2029}",
+]
+
+test "how a file's lines end changes neither its game nor its line numbers" (seed: u64) {
+  plain = "{sample_rosters}q1 @10:00 jh\n23m3 rh11\n11+2a4\n5+3\nq2\n3/1\n3+2\n"
+  var rng = random.new(seed)
+  var text: Text = ["", "\u{feff}"][rng.below(2)]  // Some editors begin with a byte order mark.
+  for line in plain.lines() {
+    comment = ["", " ", "#", " # 5+2"][rng.below(4)]
+    text.add("{line}{comment}{line_endings[rng.below(line_endings.size)]}")
+  }
+
+  expect read(text) == read(plain)
+  expect read("{text}oops") fails Mistake { message: "line 24, code 1 (oops): this isn't a code" }
+}
+
 test "rosters alone are a game that hasn't started" { expect read(sample_rosters).periods == [] }
 
 test "the clock only runs down within a period" {
