@@ -26,5 +26,6 @@
 - If a shooter is substituted before a free throw, the next one has to name a player on court. That player gets the point, and so does the lineup from the foul.
 - A file may end at any point, even with free throws due, so a game in progress can be read.
 - Periods are numbered from 1 with no gaps, and may have any length. The clock can't go up within a period, and a mark is shown beside the next play. One that's followed by another mark, or by the end of its period, appears only in the explicit codes.
+- A line ends at any of Unicode's line breaks, such as a lone CR or U+2028, and so does a comment or a name.
 - Jersey numbers are compared as written, so 0 and 00 are different players. A player's name is optional. Codes may be in either case.
 - Lineups are listed in the order that they first played, with their numbers in roster order. Five who were on court for no play, as between two substitutions in a row, aren't listed.

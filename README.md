@@ -76,7 +76,7 @@ For any code, in any state of play:
 - **Free throws.** The other team gets just as many as the foul gave, less the second of a one-and-one whose first misses. Technical ones come first, in the order of their fouls. A shooter who is known and on court takes them, and they're credited to the lineups at the foul. While one is due, only free throws, lineup changes and technical fouls are accepted, and the period can't end.
 
 For any file that's accepted:
-- The game has one play for each code, in the same order, from the line where play begins. Finding that line is only tested.
+- The game has one play for each code, in the same order, from the line where play begins. Splitting the file into lines, and finding that one, are only tested.
 - A team's score is the worth of its made shots and free throws. Each player has just the points that they shot, and each lineup just those of the plays credited to it. The same five are always one lineup.
 - Every scorer is on the roster. The rows of the player table and of the lineup table each add up to their total, which is the team's score, and the points allowed add up to the other team's.
 - The play-by-play has one row for each play, and the score beside a basket is the whole game's so far.
@@ -90,6 +90,7 @@ A foul can only give a number of free throws that its kind allows.
 - That the explicit codes, as text, read back as the same game.
 
 Besides examples, the tests:
+- end a game's lines with every kind of line break, with and without comments.
 - spell each kind of code, with and without team letters.
 - play out random games whose truth is known, write them in the shortest codes, and compare the explicit codes, possessions, clock, running score and points. These have held balls, technical fouls while a free throw is due or a miss is loose, and shooters who leave the court.
 - build games from whichever random codes are accepted, and read their explicit codes back in.

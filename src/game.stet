@@ -51,12 +51,13 @@ pub data Mistake { message: Text }
 pub fn read(text: Str) -> Game {
   // No play is dropped, repeated, made up or moved.
   claim if succeeds {
-    all_lines = text.lines()
+    all_lines = with_lf_endings(text).lines()
     start = all_lines.find_where(line => starts_period(line)) else all_lines.size
     are_read_from(plays_in(result.periods), codes_in(all_lines[start..]))
   }
 
-  lines = text.lines()
+  plain = with_lf_endings(text)
+  lines = plain.lines()
   first_period = lines.find_where(line => starts_period(line)) else lines.size
   var game = Game(read_rosters(lines[..first_period]))
   for line_index in first_period..lines.size {
@@ -82,6 +83,16 @@ pub fn read(text: Str) -> Game {
   }
 
   game
+}
+
+// `lines` only splits at LF, so a comment or a name would run on past any other line break.
+fn with_lf_endings(text: Str) -> Text {
+  var plain = text.replace("\r\n", "\n")
+  for ending in ["\r", "\u{b}", "\u{c}", "\u{85}", "\u{2028}", "\u{2029}"] {
+    plain = plain.replace(ending, "\n")
+  }
+
+  plain
 }
 
 // A comment runs from # to the end of its line.
