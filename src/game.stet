@@ -143,9 +143,31 @@ fn Game.add(edit self, word: Str) {
       and is_read_from(play, word)
   }
 
-  // That play is the court's, so it follows the rules of play.
+  // That play is the court's, so it follows the rules of play. The court is asked once, about the
+  // code as it was typed, and the game goes on from where that leaves it.
+  claim Court.play.calls.size <= 1
+  claim before Court.play(asked, code) {
+    identical(asked, old @court) and codes.parse(word) returns typed and code == typed
+  }
+
   claim if succeeds and is_code(word) {
-    any Court.play(_, _) returned play { plays_in(@periods).last() == play }
+    any Court.play(after_play, _) returned play {
+      plays_in(@periods).last() == play and identical(@court, after_play)
+    }
+  }
+
+  // No mark is skipped, and nothing else happens to the game.
+  claim before Game.add_mark(marked, mark) {
+    identical(marked, old self) and marks.parse(word) returns typed and mark == typed
+  }
+
+  claim if succeeds and not is_code(word) {
+    any Game.add_mark(marked, _) returned _ { identical(self, marked) }
+  }
+
+  // A word is refused only if it can't be read, or if it breaks a rule of play or of time.
+  claim if fails {
+    marks.parse failed _ or codes.parse failed _ or Court.play failed _ or Game.add_mark failed _
   }
 
   if marks.parse(word) is some(mark) {
@@ -162,7 +184,12 @@ fn Game.add_mark(edit self, mark: Mark) {
   // The same players stay on court, and a clock mark has no effect on play at all.
   claim @court.lineups == old @court.lineups
   claim if mark is :clock(_) { identical(@court, old @court) }
-  claim if succeeds and mark is :period(_) { Court.start_period returned _ }
+
+  // Every period begins as the court says that it does.
+  claim before Court.start_period(asked) { identical(asked, old @court) }
+  claim if succeeds and mark is :period(_) {
+    any Court.start_period(started) returned _ { identical(@court, started) }
+  }
 
   match mark {
     :period(number) => {
