@@ -28,6 +28,10 @@ pub spec fn plays_in(periods: [Period]) -> List<Play> {
 // Every word that isn't a clock mark or a period's is a code.
 spec fn is_code(word: [u8]) -> Bool { not marks.begins_like_a_mark(word) }
 
+spec fn words_in(lines: [Str]) -> List<List<u8>> {
+  lines.flat_map(line => line.bytes.cut('#').0.word_list())
+}
+
 spec fn codes_in(lines: [Str]) -> List<List<u8>> {
   lines.flat_map(line => line.bytes.cut('#').0.word_list().filter(word => is_code(word)))
 }
@@ -49,19 +53,54 @@ spec fn are_read_from(plays: [Play], words: [List<u8>]) -> Bool {
 pub data Mistake { message: Text }
 
 pub fn read(text: Str) -> Game {
+  spec all_lines = with_lf_endings(text).lines()
+  spec start = all_lines.find_where(line => starts_period(line)) else all_lines.size
+
   // No play is dropped, repeated, made up or moved.
   claim if succeeds {
-    all_lines = with_lf_endings(text).lines()
-    start = all_lines.find_where(line => starts_period(line)) else all_lines.size
     are_read_from(plays_in(result.periods), codes_in(all_lines[start..]))
   }
+
+  // The game is the one that those lines give, and only they or the rosters can be refused.
+  claim before read_periods(_, given, first) { given == all_lines and first == start }
+  claim if succeeds { last read_periods returned game and identical(result, game) }
+  claim if fails { read_rosters failed _ or read_periods failed _ }
 
   plain = with_lf_endings(text)
   lines = plain.lines()
   first_period = lines.find_where(line => starts_period(line)) else lines.size
-  var game = Game(read_rosters(lines[..first_period]))
+  read_periods(read_rosters(lines[..first_period]), lines, first_period)
+}
+
+// The game is as the latest word left it, or is new if there's been none.
+spec fn is_up_to_date(game: Game) -> Bool {
+  if Game.add called {
+    last Game.add(added_to, _) returned _ and identical(game, added_to)
+  } else {
+    last Game.new returned fresh and identical(game, fresh)
+  }
+}
+
+fn read_periods(take rosters: Both<Roster>, lines: [Str], first_period: Size) -> Game {
+  require first_period <= lines.size
+  claim if succeeds {
+    are_read_from(plays_in(result.periods), codes_in(lines[first_period..]))
+  }
+
+  // Every word is added in turn, marks included, until one is refused.
+  spec all_words = words_in(lines[first_period..])
+  claim before Game.add(_, word) { all_words.get(Game.add.calls.size) == word.bytes }
+  claim if succeeds { Game.add.calls.size == all_words.size } else { Game.add failed _ }
+
+  // Nothing else changes the game.
+  claim before Game.add(added_to, _) { is_up_to_date(added_to) }
+  claim if succeeds { is_up_to_date(result) }
+
+  var game = Game(rosters)
   for line_index in first_period..lines.size {
     invariant are_read_from(plays_in(game.periods), codes_in(lines[first_period..line_index]))
+    invariant is_up_to_date(game)
+    invariant Game.add.calls.size == words_in(lines[first_period..line_index]).size
 
     spec words = lines[line_index].bytes.cut('#').0.word_list()
     for word_index, word in words_of(lines[line_index]) {
@@ -69,6 +108,8 @@ pub fn read(text: Str) -> Game {
         plays_in(game.periods),
         codes_in(lines[first_period..line_index]) + words[..word_index].filter(it => is_code(it)),
       )
+      invariant is_up_to_date(game)
+      invariant Game.add.calls.size == words_in(lines[first_period..line_index]).size + word_index
 
       game.add(word) catch e {
         reason = match e {
