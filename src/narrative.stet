@@ -8,6 +8,13 @@ import ./points { score_of, worth }
 import ./teams { Both, Jersey, Roster }
 
 pub fn report(game: Game) -> Text {
+  // Each period has its table, in order.
+  claim before period_rows(shown, index, _) {
+    identical(shown, game) and index == period_rows.calls.size
+  }
+
+  claim period_rows.calls.size == game.periods.size
+
   rosters = game.rosters()
   var text = "{rosters.home.name} (home) against {rosters.visitors.name}\n"
   var score = Both { home: 0, visitors: 0 }

@@ -6,7 +6,8 @@ import ./points { TeamPoints, points_of_player, roster_has_every_point, score_of
 import ./teams { Both, Roster, Side }
 
 pub fn report(game: Game) -> Text {
-  // The tables are of the whole game.
+  // Each team has its tables, which are of the whole game.
+  claim team_report(side: :home) called and team_report(side: :visitors) called
   claim before team_report(counted, _, _) { counted == plays_in(game.periods) }
 
   plays = game.plays()
@@ -32,6 +33,21 @@ fn team_report(plays: [Play], side: Side, rosters: Both<Roster>) -> Text {
   claim every player_rows returned rows { adds_up(rows, 1, score_of(plays, side)) }
   claim every lineup_rows returned rows {
     adds_up(rows, 1, score_of(plays, side)) and adds_up(rows, 2, score_of(plays, side.other()))
+  }
+
+  // Both tables are made, from this team's points and roster.
+  claim before TeamPoints.of(counted, team) { counted == plays and team == side }
+  claim player_rows called and lineup_rows called
+  claim before player_rows(shown, listed) {
+    last TeamPoints.of returned counted
+      and identical(shown, counted)
+      and identical(listed, rosters.of(side))
+  }
+
+  claim before lineup_rows(shown, listed) {
+    last TeamPoints.of returned counted
+      and identical(shown, counted)
+      and identical(listed, rosters.of(side))
   }
 
   roster = rosters.of(side)

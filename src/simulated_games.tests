@@ -340,7 +340,8 @@ fn simulate_game(seed: u64) -> Simulation {
     on_court: rosters.map(roster => copy roster[..5]),
   }
 
-  for number in 1..=4 { played.play_period(number) }
+  overtimes = played.rng.below(4)
+  for number in 1..=4 + overtimes { played.play_period(number) }
   played
 }
 
