@@ -65,7 +65,7 @@ Any number can have `h` (home) or `v` (visitors) in front. You need that only if
 The explicit codes are themselves a game file. NOTES.md has the finer rules.
 
 ## What's proved
-The proofs begin once a word has been read as a code, and end at the cells of the printed tables. They hold the program to src/rules.stet, which states the rules of play apart from the code that applies them. They don't rule out a panic.
+The proofs begin once a word has been read as a code, and end at the cells of the printed tables. They hold the program to src/rules.stet, which states the rules of play apart from the code that applies them. Reading a code or a mark and making its play can't panic, short of 2^63 possessions. That the rest doesn't is only tested.
 
 For any code, in any state of play:
 - **Whose play it is.** The code is accepted exactly when those rules allow it for one team and not the other, and a team letter is never overruled. Apart from that, a code with no letter is refused whenever neither its numbers nor the ball tell the teams apart. That covers rebounds, jump balls, fouls over a loose ball, flagrant and technical fouls, substitutions, new lineups and a period's first play.

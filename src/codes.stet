@@ -34,6 +34,9 @@ pub table CodeError | message: Str {
 }
 
 pub fn parse(word: Str) -> Code {
+  claim never panics
+  claim terminates
+
   // A mark is never taken for a play.
   claim if begins_like_a_mark(word) { fails }
 

@@ -100,6 +100,9 @@ pub fn Court.play(edit self, code: Code) -> Play {
   claim succeeds == (before.fits(code, :home) != before.fits(code, :visitors))
   claim if succeeds { before.fits(code, result.side) } else { identical(self, before) }
 
+  // No code crashes the program, short of overflowing the count of possessions.
+  claim never panics except [Court.possession_of]
+
   // A shared number is never guessed.
   claim if code.side is none and before.is_toss_up(code.action) { fails }
 
@@ -112,6 +115,7 @@ pub fn Court.play(edit self, code: Code) -> Play {
   // With its team and all of its players spelled out, the code would have given the same play.
   claim if succeeds {
     before.could_make(result.side, result.event.spelled_out())
+      and before.expand(result.side, result.event.spelled_out()) returns _
       and before.expand(result.side, result.event.spelled_out()) == result
   }
 

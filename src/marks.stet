@@ -26,6 +26,7 @@ pub spec fn begins_like_a_mark(word: [u8]) -> Bool { word.first() is some('@' | 
 
 // Returns none if the word isn't a mark.
 pub fn parse(word: Str) -> Mark? {
+  claim never panics
   claim if succeeds and result is not none { begins_like_a_mark(word) }
 
   if word.strip_prefix("@") is some(time) {

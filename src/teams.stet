@@ -67,8 +67,14 @@ pub fn Lineup.has(self, jersey: Jersey) -> Bool { @jerseys.has(jersey) }
 
 // Returns none unless `leaving` is on court and `entering` isn't.
 pub fn Lineup.substituted(self, entering: Jersey, leaving: Jersey) -> Lineup? {
+  claim (result is not none) == (@jerseys.has(leaving) and not @jerseys.has(entering))
+
   if @has(entering) { return none }
-  Lineup.of(@jerseys.filter(jersey => jersey != leaving) + [entering])
+  staying = @jerseys.filter(jersey => jersey != leaving)
+  prove staying.size == 5 - @jerseys.count(other => other == leaving)
+  prove staying.size == if @jerseys.has(leaving) { 4 } else { 5 }
+  prove every jersey in staying { staying.count_of(jersey) == 1 }
+  Lineup.of(staying + [entering])
 }
 
 // `players` gives each number's name, which may be empty, in the order that they were listed.
