@@ -68,6 +68,12 @@ pub fn Lineup.has(self, jersey: Jersey) -> Bool { @jerseys.has(jersey) }
 // Returns none unless `leaving` is on court and `entering` isn't.
 pub fn Lineup.substituted(self, entering: Jersey, leaving: Jersey) -> Lineup? {
   claim (result is not none) == (@jerseys.has(leaving) and not @jerseys.has(entering))
+  claim if result is some(five) {
+    every jersey: Jersey {
+      five.jerseys.has(jersey)
+        == (jersey == entering or (@jerseys.has(jersey) and jersey != leaving))
+    }
+  }
 
   if @has(entering) { return none }
   staying = @jerseys.filter(jersey => jersey != leaving)
