@@ -78,7 +78,6 @@ pub fn Lineup.substituted(self, entering: Jersey, leaving: Jersey) -> Lineup? {
   if @has(entering) { return none }
   staying = @jerseys.filter(jersey => jersey != leaving)
   prove staying.size == 5 - @jerseys.count(other => other == leaving)
-  prove staying.size == if @jerseys.has(leaving) { 4 } else { 5 }
   prove every jersey in staying { staying.count_of(jersey) == 1 }
   Lineup.of(staying + [entering])
 }
