@@ -4,6 +4,12 @@
 - **Which five get a free throw's points after a substitution?** The spec says "the five players on court". They go to the five who were on court at the foul, as in official plus-minus figures.
 - **May a later play settle a shared number?** The spec says "only when the play allows just one of them", so no. If both teams have an 11 on court, `r11` is refused, whatever follows it.
 - **What happens after a code that can't be resolved?** Every later inference would rest on a guess, so the command stops there and prints no account.
+- **Can the team that was just scored on foul for two shots, a one-and-one or none?** Some leagues call that for a foul away from the ball as a shot goes in. Here they have the ball by then, so `1+2 v5f2x2` is refused, and with shared numbers `1+2 23f11x2` is read as the scoring team's foul. The alternative is to allow both, and ask for a letter on such fouls after every basket.
+- **Can a foul give one shot and the ball with no basket,** as the NBA's take foul does? There's no code for it but a flagrant foul's `ffx1`. Just after a basket, `fx1` is always an and-one, however far the clock has run, so with a shared number a take foul written that way goes to the wrong team.
+- **Is a two-shot flagrant foul on a made basket in that basket's possession?** Only `x1` says that a foul was on the basket, so `1+2 5ff1` gives the fouling team a possession, and the shooters a new one.
+- **May two players share a technical foul's two shots, or a flagrant foul come between free throws?** Both are refused.
+- **Should the play-by-play show a clock mark that has no play after it?** It doesn't, as with `@0:00 q2`. The alternative is a row of its own.
+- **May both teams have the same name?** They may, and then the play-by-play's Team column doesn't tell them apart. `Team #1` and `Team #2` are both `Team`, since `#` starts a comment. The alternative is to refuse the file.
 - **The spec gives only three codes.** The rest of the notation, and the layout of the file, are this program's own.
 
 ## Rules that must always hold
@@ -28,4 +34,4 @@
 - Periods are numbered from 1 with no gaps, and may have any length. The clock can't go up within a period, and a mark is shown beside the next play. One that's followed by another mark, or by the end of its period, appears only in the explicit codes.
 - A line ends at any of Unicode's line breaks, such as a lone CR or U+2028, and so does a comment or a name.
 - Jersey numbers are compared as written, so 0 and 00 are different players. A player's name is optional. Codes may be in either case.
-- Lineups are listed in the order that they first played, with their numbers in roster order. Five who were on court for no play, as between two substitutions in a row, aren't listed.
+- Lineups are listed in the order that they first played, with their numbers in roster order. Five who are credited with no play aren't listed, as between two substitutions in a row, or if they were on court only for an earlier foul's free throws.

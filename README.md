@@ -6,7 +6,7 @@
     tmp/main examples/hawks-owls.txt                 # the whole account
     tmp/main --only points < examples/hawks-owls.txt # or --only plays, or --only codes
 
-It exits with 1 for a mistake in the game, 2 for a wrong option or a file that can't be read, and 3 if output was lost.
+It exits with 1 for a mistake in the game, 2 for a wrong option or a file that can't be read, and 3 if the account couldn't be written. A closed pipe ends it with 141.
 
 ## A game file
 Two rosters come first, and the first five players on each start. Play begins at `q1`. Codes are separated by spaces or lines, and `#` starts a comment.
@@ -75,11 +75,12 @@ For any code, in any state of play:
 - **Possessions.** An offensive rebound stays in the possession of the miss and leaves that team with the ball, and no new possession begins while they hold it in that period. An and-one is in its basket's possession, and technical fouls, their free throws and lineup changes are in none.
 - **Free throws.** The other team gets just as many as the foul gave, less the second of a one-and-one whose first misses. Technical ones come first, in the order of their fouls. A shooter who is known and on court takes them, and they're credited to the lineups at the foul. While one is due, only free throws, lineup changes and technical fouls are accepted, and the period can't end.
 
-For any file that's accepted:
+For a whole file:
 - The game has one play for each code, in the same order, from the line where play begins. Splitting the file into lines, and finding that one, are only tested.
+- Every code and period goes through the rules above, in the state of play that the words before it left. If the rosters and marks are accepted, a file is refused only for a word that isn't a code, or a code that those rules refuse.
 - A team's score is the worth of its made shots and free throws. Each player has just the points that they shot, and each lineup just those of the plays credited to it. The same five are always one lineup.
-- Every scorer is on the roster. The rows of the player table and of the lineup table each add up to their total, which is the team's score, and the points allowed add up to the other team's.
-- The play-by-play has one row for each play, and the score beside a basket is the whole game's so far.
+- Every scorer is on the roster. Each team has both tables. The rows of the player table and of the lineup table each add up to their total, which is the team's score, and the points allowed add up to the other team's.
+- The play-by-play has every period in order, with one row for each play, and the score beside a basket is the whole game's so far.
 
 ## What's checked as it runs
 A foul can only give a number of free throws that its kind allows.
@@ -92,5 +93,5 @@ A foul can only give a number of free throws that its kind allows.
 Besides examples, the tests:
 - end a game's lines with every kind of line break, with and without comments.
 - spell each kind of code, with and without team letters.
-- play out random games whose truth is known, write them in the shortest codes, and compare the explicit codes, possessions, clock, running score and points. These have held balls, technical fouls while a free throw is due or a miss is loose, and shooters who leave the court.
+- play out random games whose truth is known, write them in the shortest codes, and compare the explicit codes, possessions, clock, running score and points. These have overtimes, held balls, technical fouls while a free throw is due or a miss is loose, and shooters who leave the court.
 - build games from whichever random codes are accepted, and read their explicit codes back in.
