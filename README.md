@@ -48,6 +48,7 @@ With `--only plays`, that prints:
 | `5f` `5f23` | a foul by 5, or by 5 on 23. It's the defense's, or either team's while a miss is loose |
 | `5f23x2` | a foul that gives free throws: `x2`, `x3`, or `x1+1` for a one-and-one |
 | `5fx1` | a foul on the basket just made, for one free throw |
+| `&5f23x2` `&5f` `&5ff23` | a personal or flagrant foul that came with the score just made, by the team that was scored on |
 | `+` `m` | the next free throw, made or missed. Write `23+1` or `23m1` if the foul named no shooter |
 | `23of` `23of5` | an offensive foul by 23, or by 23 on 5, which gives up the ball |
 | `5ff23` | a flagrant foul, for two free throws (or `x1`, `x3`) and the ball |
@@ -57,6 +58,8 @@ With `--only plays`, that prints:
 | `h=23,11,4,5,12` | the home team's whole five, as after a break |
 | `q2` | the next period begins. Overtimes carry on the count |
 | `@7:05` `@0:03.4` | the time that's left in the period |
+
+**After a basket, a personal foul with neither `&` nor `x1` is the scoring team's,** since the other team has the ball by then. If both teams have a 5 and a 23, `11+2 5f23x2 + +` makes it 2-2, and `11+2 &5f23x2 + +` makes it 4-0.
 
 Any number can have `h` (home) or `v` (visitors) in front. You need that only if both teams could have made the play, and the command tells you when:
 

@@ -28,6 +28,7 @@ pub table CodeError | message: Str {
   unknown           | "this isn't a code"
   bad_shot_value    | "a shot is worth 1, 2 or 3"
   bad_award         | "this kind of foul can't give that many free throws"
+  bad_ampersand     | "& only goes in front of a personal or flagrant foul"
   letters_disagree  | "its team letters contradict each other"
   same_player_twice | "it needs two different players"
   bad_lineup        | "a lineup is five different numbers"
@@ -42,9 +43,16 @@ pub fn parse(word: Str) -> Code {
 
   lowered = word.lower_ascii()
   var reader = Reader { scanner: scan.new(lowered), side: none }
+  has_ampersand = reader.scanner.eat("&")
   action = reader.action()
   if not reader.scanner.is_at_end() { fail CodeError.unknown }
-  Code { side: reader.side, action }
+  Code { side: reader.side, action: if has_ampersand { with_ampersand(action) } else { action } }
+}
+
+fn with_ampersand(action: Action) -> Action {
+  :foul(foul) = action else fail CodeError.bad_ampersand
+  if not foul.kind.can_come_with_score() { fail CodeError.bad_ampersand }
+  :foul(Foul { ..foul, has_ampersand: true })
 }
 
 const digits = ascii_set("0123456789")

@@ -63,6 +63,16 @@ expect parse("5tf23") fails :unknown
 expect parse("5tfx1+1") fails :bad_award
 expect parse("5ffx0") fails :bad_award
 
+test "& goes only in front of a personal or flagrant foul, whose awards it doesn't change" {
+  for code in "5of 5tf vtf 1+2 1m3 + 1m1 r1 1t jh 3/1 h=1,2,3,4,5".words() {
+    expect parse("&{code}") fails :bad_ampersand
+  }
+
+  for word in "& &&5f &f v&5f 5&f 5f& &q2 &@1:00".words() { expect parse(word) fails :unknown }
+  expect parse("&5ffx0") fails :bad_award
+  expect parse("&5ffx1+1") fails :bad_award
+}
+
 // The claims about plays start from a Code, so the tests below check that a word becomes the right
 // one. They spell each kind of code as README.md does, with and without each team letter.
 
@@ -144,5 +154,8 @@ test "a foul is read as it was typed" {
     word = "{letters.first}{by}{middle}{letters.opponent}{on}{ending}"
     expect_code(word, letters.side, :foul(Foul { kind, by, on, award }))
     expect_code("{by}{middle}{ending}", none, :foul(Foul { kind, by, on: none, award }))
+    if kind is :personal | :flagrant {
+      expect_code("&{word}", letters.side, :foul(Foul { kind, by, on, award, has_ampersand: true }))
+    }
   }
 }

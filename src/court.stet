@@ -86,6 +86,7 @@ pub type Objection =
   | wrong_shooter(Side, expected: Jersey)
   | unknown_shooter
   | no_basket_for_one_shot
+  | no_score_for_ampersand
 
 pub type Refusal =
   | impossible(Objection)  // the code names its team, which can't have made the play
@@ -124,12 +125,21 @@ pub fn Court.play(edit self, code: Code) -> Play {
       and code.action is :foul(Foul { on: none, .. })
       and result.event is :foul(foul) {
     if before.is_foul_on_basket(result.side, foul)
+        and foul.award == :one
         and before.ball is :scored(by, scorer)
         and is_in(before.lineups.of(by), scorer) {
       foul.on == scorer
     } else {
       foul.on is none
     }
+  }
+
+  // A foul with & is never charged to the team that scored, and never gives the other a possession.
+  claim if succeeds and code.action is :foul(Foul { has_ampersand: true, .. }) {
+    before.ball is :scored(by, _)
+      and result.side != by
+      and result.possession == Possession { number: before.possession_count, side: by }
+      and @ball == :held(by)
   }
 
   // The ball does settle a shot by a shared number.
@@ -247,7 +257,7 @@ pub fn Court.play(edit self, code: Code) -> Play {
       and if before.ball is :held(side) { possession.side == side }
   }
 
-  // Whose possession a play is in. An and-one is in its basket's.
+  // Whose possession a play is in. A foul on a basket is in that basket's.
   claim if succeeds { result.possession?.side == before.possession_side(result) }
   claim if succeeds
       and result.event is :foul(foul)
@@ -351,7 +361,7 @@ fn Court.if_on_court(self, side: Side, player: Jersey?) -> Jersey? {
   if @absence(side, player) is none { player } else { none }
 }
 
-// Unless the code says otherwise, a foul on a basket is on the player who scored it.
+// Unless the code says otherwise, an and-one is a foul on the player who scored.
 fn Court.fouled_player(self, side: Side, foul: Foul) -> Jersey? {
   if foul.on is none and @ball.is_and_one(side, foul) and @ball is :scored(_, scorer) {
     return @if_on_court(side.other(), scorer)
@@ -363,11 +373,14 @@ fn Court.fouled_player(self, side: Side, foul: Foul) -> Jersey? {
 // A single free throw, given away by the team that was just scored on, is for a foul on that
 // basket.
 fn Ball.is_and_one(self, side: Side, foul: Foul) -> Bool {
-  foul.kind != :technical and foul.award == :one and self is :scored(by, _) and by != side
+  foul.kind.can_come_with_score() and foul.award == :one and @is_scored_on(side)
 }
+
+fn Ball.is_scored_on(self, side: Side) -> Bool { self is :scored(by, _) and by != side }
 
 fn Ball.objection_to_foul(self, side: Side, foul: Foul) -> Objection? {
   match foul.kind {
+    _ if foul.has_ampersand => if @is_scored_on(side) { none } else { :no_score_for_ampersand }
     :personal if @is_and_one(side, foul) => none
     :personal if foul.award == :one => :no_basket_for_one_shot
     :personal => if @holder() == side { :foul_by_offense(side) } else { none }
@@ -408,7 +421,11 @@ fn Court.expand(self, side: Side, action: Action) -> Play {
     }
     :rebound(by) => :rebound(Rebound { by, is_offensive: @ball == :loose(side) })
     :turnover(turnover) => :turnover(turnover)
-    :foul(foul) => :foul(Foul { ..foul, on: @fouled_player(side, foul) })
+    :foul(foul) => :foul(Foul {
+      ..foul,
+      on: @fouled_player(side, foul),
+      has_ampersand: foul.has_ampersand and foul.award != :one,  // An and-one needs none.
+    })
     :jump_ball(by) => :jump_ball(by)
     :substitution(change) => :substitution(change)
     :new_lineup(lineup) => :new_lineup(lineup)
@@ -426,7 +443,7 @@ fn Court.offense_during(self, side: Side, event: Event) -> Side? {
     :foul(Foul { kind: :technical, .. }) | :free_throw(FreeThrow { kind: :technical, .. }) => none
     :shot(_) | :free_throw(_) | :rebound(_) | :turnover(_) | :jump_ball(_) =>
       @ball.offense() else side
-    :foul(foul) if @ball.is_and_one(side, foul) => side.other()
+    :foul(foul) if foul.has_ampersand or @ball.is_and_one(side, foul) => side.other()
     :foul(foul) => @ball.offense() else if foul.kind == :offensive { side } else { side.other() }
   }
 }

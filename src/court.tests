@@ -135,7 +135,42 @@ test "an and-one is shot by the scorer, in the same possession" {
   expect explicit("1m2 v5fx1") fails Refusal.impossible(:no_basket_for_one_shot)
 }
 
-test "any other foul after a basket is by the team that scored" {
+test "a foul with & is by the team that was scored on, in the basket's possession" {
+  expect explicit("1+2 &23f11x2 + + 23+2") == "h1+2 &v23fh11x2 h11+1 h11+1 v23+2"
+  expect possessions("1+2 &23f11x2 + + 23+2") == "h1 h1 h1 h1 v2"
+  expect possessions("1+2 &23f11x1+1 m r2 23+2") == "h1 h1 h1 h1 h1"
+  expect explicit("1+2 &23ff11 + m 23+2") == "h1+2 &v23ffh11x2 h11+1 h11m1 h23+2"
+  expect possessions("1+2 &23ff11 + m 23+2") == "h1 h1 h1 h1 h1"
+  expect explicit("1+2 &23f 23+2") == "h1+2 &v23f h23+2"
+  expect possessions("1+2 &23f 23+2") == "h1 h1 h1"
+}
+
+test "& is accepted just where the same team's fx1 is" {
+  foul = each("f", "fx1", "fx2", "fx3", "fx1+1", "ff", "ffx1", "ffx3")
+  for before in ["1+2", "1+2 3/1", "1+2 htf 5+1", "5f1x2 m +", "1+2 5fx1 +"] {
+    expect follow("{before} 23fx1").last()?.side == :visitors
+    expect follow("{before} &23{foul}").last()?.side == :visitors
+    expect follow("{before} &h23{foul}") fails Refusal.impossible(:no_score_for_ampersand)
+  }
+
+  for before in [
+    "", "jh", "1m2", "1t", "1+2 &5f", "jh 5ff1 + +", "jh vtf 1+1", "1+2 htf", "5f1x2 +",
+  ] {
+    expect follow("{before} 23fx1") fails Refusal.fits_neither(_)
+    expect follow("{before} &23{foul}") fails Refusal.fits_neither(_)
+  }
+}
+
+test "with x1, & changes nothing, and only then is the scorer the one fouled" {
+  foul = each("fx1", "f2x1", "ffx1", "ff2x1")
+  expect follow("1+2 &23{foul} +") == follow("1+2 v23{foul} +")
+  expect explicit("1+2 &23fx1") == "h1+2 v23fh1x1"
+  expect explicit("1+2 &23{each("fx2", "fx1+1", "ff")} h+") fails Refusal.impossible(
+    :unknown_shooter
+  )
+}
+
+test "a personal foul after a basket, with neither & nor x1, is by the team that scored" {
   expect explicit("1+2 23f11x2 +") == "h1+2 h23fv11x2 v11+1"
 }
 

@@ -29,9 +29,15 @@ pub table can_award(kind: FoulKind, award: Award) -> Bool {
   _          | _                        => false
 }
 
-// `by` is none only for a technical foul on the bench or the coach.
-pub data Foul { kind: FoulKind, by: Jersey?, on: Jersey?, award: Award = :nothing }
-  where can_award(kind, award)
+pub fn FoulKind.can_come_with_score(self) -> Bool { self is :personal | :flagrant }
+
+pub data Foul {
+  kind: FoulKind,
+  by: Jersey?,  // none only for a technical foul on the bench or the coach
+  on: Jersey?,
+  award: Award = :nothing,
+  has_ampersand: Bool = false,  // & says that it came with the score just made
+} where can_award(kind, award) and (kind.can_come_with_score() or not has_ampersand)
 
 // The free throws for one foul.
 pub data Trip {

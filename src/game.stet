@@ -286,5 +286,6 @@ fn objection_message(objection: Objection, rosters: Both<Roster>) -> Text {
     :wrong_shooter(side, expected) => "{rosters.of(side).player_label(expected)} is at the line"
     :unknown_shooter => "the shooter's number is needed, as in 23+1"
     :no_basket_for_one_shot => "a foul gives one free throw only just after the other team's basket"
+    :no_score_for_ampersand => "a foul takes & only just after the other team's score"
   }
 }

@@ -30,6 +30,8 @@ test reason_for {
   "5f1x2 h2+1" => "Lin #1 is at the line"
   "5fx2 h+"    => "the shooter's number is needed, as in 23+1"
   "jh v5fx1"   => "a foul gives one free throw only just after the other team's basket"
+  "1m2 &23f"   => "a foul takes & only just after the other team's score"
+  "1+2 &5of"   => "& only goes in front of a personal or flagrant foul"
   "@7:5"       => "write the clock as @7:05 or @0:03.4"
   "qx"         => "this isn't a code"
 }
@@ -93,6 +95,7 @@ test "a period can't end with a free throw due" {
 const code_shapes = """
   N+2 N+3aN Nm3 Nm2bN rN rT Nt NtsN t tsN jN jT N/N N/N T=23,11,4,30,N T=23,11,N,N,4 + m N+1 Nm1
   Nf NfN Nfx1 NfNx1 Nfx2 NfNx3 NfNx1+1 Nof NofN Nff NffN Nffx1 NffNx3 Ntf Ttfx0 Ttfx2
+  &Nf &NfN &Nfx1 &NfNx2 &Nfx1+1 &Nff &Nffx1 &NffNx3
   """
 
 fn random_code(edit rng: random.Rng) -> Text {

@@ -65,3 +65,113 @@ test "a reader that goes away ends the tool with 141" with scenarios {
     expect process.wait_for_exit(1m) == 141
   })
 }
+
+// Both teams start with a 5 and a 23. Play begins on line 17.
+const two_fives = """
+  home Hawks
+  23 Okafor
+  11 Reyes
+  4 Diaz
+  5 Lin
+  32 Novak
+  12 Shaw
+
+  visitors Owls
+  23 Berg
+  5 Cole
+  7 Tanaka
+  10 Moss
+  44 Petit
+  8 Kim
+
+
+  """
+
+fn expect_account(section: Str, codes: Str, expected: Str) {
+  with_tool(() => {
+    expect run_command("--only {section}", input: "{two_fives}q1 {codes}\n")
+      == CommandResult { stdout: expected }
+  })
+}
+
+fn expect_refusal(input: Str, message: Str) {
+  with_tool(() => {
+    expect run_command("", input: input)
+      == CommandResult { exit_code: 1, stderr: "courtside: {message}\n" }
+  })
+}
+
+test "a foul as the basket goes in gives its free throws to the team that scored" with scenarios {
+  expected = """
+    Hawks (home) against Owls
+
+    Period 1
+    Possession  Clock  Score  Team   Play
+    1 Hawks                   Hawks  Novak #32 gets the jump ball
+                       2-0    Hawks  Reyes #11 makes a two
+                              Owls   Cole #5 commits a foul on Okafor #23, for 2 free throws
+                       3-0    Hawks  Okafor #23 makes free throw 1 of 2
+                       4-0    Hawks  Okafor #23 makes free throw 2 of 2
+    2 Owls             4-2    Owls   Tanaka #7 makes a two
+
+    """
+  expect_account("plays", "j32 11+2 &5f23x2 + + 7+2", expected)
+}
+
+test "the explicit codes keep an &, except with x1" with scenarios {
+  expected = two_fives + """
+    q1
+    jh32 h11+2 &v7ffh11x2 h11+1 h11m1 h4+3 &v10fh4 h4m2 rv7  # possession 1, Hawks
+    v7+2 h5fv7x1 v7+1  # possession 2, Owls
+    h11+2  # possession 3, Hawks
+    h5fv23x2 v23+1 v23+1  # possession 4, Owls
+
+    """
+  expect_account(
+    "codes",
+    "j32 11+2 &7ff11 + m 4+3 &10f4 4m2 r7 7+2 &5fx1 + 11+2 5f23x2 + +",
+    expected,
+  )
+}
+
+test "a one-and-one that comes with a basket counts for the five at the foul" with scenarios {
+  expected = """
+    Hawks: 3 points in 1 possession
+
+    Player      Points
+    Okafor #23       1
+    Reyes #11        2
+    Diaz #4          0
+    Lin #5           0
+    Novak #32        0
+    Shaw #12         0
+    Total            3
+
+    Lineup         Scored  Allowed  +/-
+    23 11 4 5 32        3        0   +3
+    23 11 5 32 12       0        3   -3
+    Total               3        3    0
+
+    Owls: 3 points in 1 possession
+
+    Player     Points
+    Berg #23        0
+    Cole #5         0
+    Tanaka #7       3
+    Moss #10        0
+    Petit #44       0
+    Kim #8          0
+    Total           3
+
+    Lineup        Scored  Allowed  +/-
+    23 5 7 10 44       3        3    0
+    Total              3        3    0
+
+    """
+  expect_account("points", "j32 11+2 &5fx1+1 12/4 23+1 m r7 7+3", expected)
+}
+
+test "& is refused after a miss" with scenarios {
+  reason = "7 isn't on court for Hawks, and a foul takes & only just after the other team's score"
+  expect_refusal("{two_fives}q1 j32 11m2 &7f4x2 + +\n", "line 17, code 4 (&7f4x2): {reason}")
+}

@@ -24,6 +24,7 @@ expect last_described("v=4,5,6,7,23")
 expect last_described("jh 23f11") == "Berg #23 commits a foul on Reyes #11"
 expect last_described("1of") == "Lin #1 commits an offensive foul"
 expect last_described("1+2 5fx1") == "Tanaka #5 commits a foul on Lin #1, for 1 free throw"
+expect last_described("1+2 &5f2x2") == "Tanaka #5 commits a foul on Novak #2, for 2 free throws"
 expect last_described("5fx1+1") == "Tanaka #5 commits a foul, for a one-and-one"
 expect last_described("5f1x3 + m") == "Lin #1 misses free throw 2 of 3"
 expect last_described("5f1x1+1 +") == "Lin #1 makes the first of a one-and-one"

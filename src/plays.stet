@@ -18,7 +18,8 @@ pub type Event =
   | new_lineup(Lineup)
 
 // The same kind of play, with the same players, value, outcome and award. Only a free throw's
-// shooter and a fouled player may be filled in, and only if the code left them out.
+// shooter and a fouled player may be filled in, and only if the code left them out. An & is kept,
+// except with x1.
 pub spec fn Event.is_as_typed(self, typed: Action) -> Bool {
   match typed {
     :shot(shot) => self == :shot(shot)
@@ -28,7 +29,11 @@ pub spec fn Event.is_as_typed(self, typed: Action) -> Bool {
     :rebound(by) => self is :rebound(rebound) and rebound.by == by
     :turnover(turnover) => self == :turnover(turnover)
     :foul(written) => self is :foul(foul)
-      and foul == Foul { ..written, on: written.on else foul.on }
+      and foul == Foul {
+        ..written,
+        on: written.on else foul.on,
+        has_ampersand: written.has_ampersand and written.award != :one,
+      }
     :jump_ball(by) => self == :jump_ball(by)
     :substitution(change) => self == :substitution(change)
     :new_lineup(five) => self == :new_lineup(five)
@@ -100,7 +105,8 @@ pub fn Play.explicit_code(self) -> Text {
     :foul(foul) => {
       goes_without_saying = foul.award == :nothing and foul.kind.usual_award == :nothing
       award = if goes_without_saying { "" } else { "x{foul.award.code}" }
-      "{player(own, foul.by)}{foul.kind.letters}{marked("", opposing, foul.on)}{award}"
+      ampersand = if foul.has_ampersand { "&" } else { "" }
+      "{ampersand}{player(own, foul.by)}{foul.kind.letters}{marked("", opposing, foul.on)}{award}"
     }
     :jump_ball(by) => "j{player(own, by)}"
     :substitution(change) => "{player(own, change.entering)}/{player(own, change.leaving)}"

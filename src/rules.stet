@@ -56,6 +56,7 @@ spec fn Court.may_attack(self, side: Side) -> Bool { @has_ball(side) or @ball ==
 
 spec fn Court.may_foul(self, side: Side, foul: Foul) -> Bool {
   match foul.kind {
+    _ if foul.has_ampersand => @trips.is_empty() and @was_just_scored_on(side)
     :technical => true
     :flagrant => @trips.is_empty()
     :offensive => @trips.is_empty() and @may_attack(side)
@@ -65,7 +66,9 @@ spec fn Court.may_foul(self, side: Side, foul: Foul) -> Bool {
 }
 
 spec fn Court.is_foul_on_basket(self, side: Side, foul: Foul) -> Bool {
-  foul.kind != :technical and foul.award == :one and @was_just_scored_on(side)
+  foul.kind is :personal | :flagrant
+    and (foul.has_ampersand or foul.award == :one)
+    and @was_just_scored_on(side)
 }
 
 // A shooter who is known and still on court has to shoot. Otherwise the code names one on court.
@@ -107,7 +110,7 @@ spec fn Court.is_toss_up(self, action: Action) -> Bool {
     :rebound(by) | :jump_ball(by) => @is_on_both_sides(by)
     :foul(foul) => @is_on_both_sides(foul.by)
       and @is_on_both_sides(foul.on)
-      and (nobody_has_ball or foul.kind is :flagrant | :technical)
+      and (nobody_has_ball or (foul.kind is :flagrant | :technical and not foul.has_ampersand))
     :shot(Shot { shooter, outcome: :made(other) | :missed(other), .. }) =>
       nobody_has_ball and @is_on_both_sides(shooter) and @is_on_both_sides(other)
     :turnover(turnover) =>

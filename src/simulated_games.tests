@@ -225,8 +225,29 @@ fn Simulation.and_one(edit self, scorer: Text) -> Bool {
   defender = @anyone(defense)
   shooter: Text? = if @on_court[@offense].has(scorer) { scorer } else { none }
   on = if shooter is none { "" } else { "{letters[@offense]}{scorer}" }
-  @write_play(defense, "{defender}fx1", "{letters[defense]}{defender}f{on}x1")
+  ampersand = if @one_in(4) { "&" } else { "" }
+  @write_play(defense, "{ampersand}{defender}fx1", "{letters[defense]}{defender}f{on}x1")
   not @go_to_the_line(shooter, "1") and @rebound()
+}
+
+// The defense fouls anyone as a basket goes in. Returns true if the offense keeps the ball.
+fn Simulation.foul_with_basket(edit self) -> Bool {
+  @maybe_interrupt()
+  defense = 1 - @offense
+  defender = @anyone(defense)
+  fouled: Text? = if @one_in(3) { none } else { @anyone(@offense) }
+  (kind, award) = [("f", ""), ("f", "2"), ("f", "3"), ("f", "1+1"), ("ff", "2")][@rng.below(5)]
+  ending = if award.is_empty() { "" } else { "x{award}" }
+  on = fouled.map(number => "{letters[@offense]}{number}") else ""
+  @write_play(
+    defense,
+    "&{defender}{kind}{fouled else ""}{ending}",
+    "&{letters[defense]}{defender}{kind}{on}{ending}",
+  )
+
+  if award.is_empty() { return true }
+  is_made = @go_to_the_line(fouled, award)
+  kind == "ff" or (not is_made and @rebound())
 }
 
 // Plays one attack, and returns true if the same team has the ball after it.
@@ -248,7 +269,7 @@ fn Simulation.attack(edit self) -> Bool {
 
       @write_play(offense, "{player}+{value}{typed_assist}", "{own}{player}+{value}{assist}")
       @score(Score { team: offense, scorer: player, points: value, fives: @fives() })
-      @one_in(4) and @and_one(player)
+      if @one_in(4) { @and_one(player) } else { @one_in(3) and @foul_with_basket() }
     }
     3..=4 => {
       @write_play(offense, "{player}m{value}", "{own}{player}m{value}")
