@@ -220,6 +220,11 @@ pub fn Court.play(edit self, code: Code) -> Play {
       and (attempt.number, attempt.kind, attempt.award) == (trip.taken + 1, trip.kind, trip.award)
   }
 
+  // A bare + or m is by the player who was fouled, or who shot the one before.
+  claim if succeeds and code.action is :free_throw(none, _) {
+    result.event is :free_throw(attempt) and before.trips.first()?.shooter == attempt.shooter
+  }
+
   // No team gets a free throw that it wasn't awarded, or loses one except by missing the first of a
   // one-and-one.
   claim if succeeds {
@@ -349,7 +354,8 @@ fn Court.free_throw_objection(self, side: Side, named: Jersey?) -> Objection? {
   if trip.side != side { return :free_throw_due(trip.side) }
   match (@expected_shooter(trip), named) {
     (none, none) => :unknown_shooter
-    (some(expected), some(jersey)) if jersey != expected => :wrong_shooter(side, expected)
+    (some(expected), some(jersey)) if jersey != expected and not trip.kind.lets_anyone_shoot() =>
+      :wrong_shooter(side, expected)
     else => none
   }
 }

@@ -219,6 +219,21 @@ test "technical free throws come first, in the order of their fouls" {
     == "v5fh1x2 h1+1 htfx1 vtfx1 v23+1 h23+1 h1m1 rv5"
 }
 
+test "two players may share a technical foul's free throws" {
+  expect explicit("vtfx2 11+1 4+1") == "vtfx2 h11+1 h4+1"
+  expect explicit("vtfx2 4m1 23m1") == "vtfx2 h4m1 h23m1"
+  expect explicit("vtfx2 4+1 m") == "vtfx2 h4+1 h4m1"
+  expect explicit("vtfx2 4+1 h3+1") fails Refusal.impossible(:not_on_court(:home, "3"))
+  expect explicit("vtfx2 4+1 v5+1") fails Refusal.impossible(:free_throw_due(:home))
+  expect explicit("vtfx2 4+1 3/4 h+") fails Refusal.impossible(:unknown_shooter)
+}
+
+test "a personal or flagrant foul's free throws can't be shared" {
+  expect explicit("1+2 {each("&5fx2", "&5ff", "&5f1x1+1")} 1+1 h2+1") fails Refusal.impossible(
+    :wrong_shooter(:home, "1")
+  )
+}
+
 test "a scorer who has left the court doesn't rule out a foul on the basket" {
   expect explicit("1+2 3/1 23fx1 3+1") == "h1+2 h3/h1 v23fx1 h3+1"
   expect explicit("1+2 3/1 23ffx1") fails Refusal.fits_both(_)

@@ -31,6 +31,9 @@ pub table can_award(kind: FoulKind, award: Award) -> Bool {
 
 pub fn FoulKind.can_come_with_score(self) -> Bool { self is :personal | :flagrant }
 
+// Whether any player on court may take each free throw, even though the shooter is known.
+pub fn FoulKind.lets_anyone_shoot(self) -> Bool { self == :technical }
+
 pub data Foul {
   kind: FoulKind,
   by: Jersey?,  // none only for a technical foul on the bench or the coach

@@ -71,10 +71,11 @@ spec fn Court.is_foul_on_basket(self, side: Side, foul: Foul) -> Bool {
     and @was_just_scored_on(side)
 }
 
-// A shooter who is known and still on court has to shoot. Otherwise the code names one on court.
+// A shooter who is known and still on court has to shoot, except for a technical foul. Otherwise
+// the code names one on court.
 spec fn may_shoot(trip: Trip, own: Lineup, named: Jersey?) -> Bool {
   if trip.shooter is not none and is_in(own, trip.shooter) {
-    named is none or named == trip.shooter
+    named is none or named == trip.shooter or (trip.kind == :technical and is_in(own, named))
   } else {
     named is not none and is_in(own, named)
   }

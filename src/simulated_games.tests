@@ -200,13 +200,13 @@ fn Simulation.free_throws(edit self, trip: Trip) -> Bool {
       @maybe_interrupt()
     }
 
-    // The analyst names the shooter only if the foul didn't, or the shooter has left the court.
+    // The analyst names the shooter only if the foul didn't, or another player takes over.
     known = @on_court[trip.team].first_where(number => number == at_the_line).map(it => "{it}")
-    shooter = known else @anyone(trip.team)
+    shooter = if trip.is_technical { @anyone(trip.team) } else { known else @anyone(trip.team) }
     at_the_line = shooter
     is_made = not @one_in(3)
     mark = if is_made { "+" } else { "m" }
-    typed = if known is none { "{shooter}{mark}1" } else { mark }
+    typed = if known == shooter { mark } else { "{shooter}{mark}1" }
     @write(trip.team, typed, "{letters[trip.team]}{shooter}{mark}1", not trip.is_technical)
     if is_made {
       @score(Score { team: trip.team, scorer: shooter, points: 1, fives: trip.fives })
