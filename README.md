@@ -52,6 +52,7 @@ With `--only plays`, that prints:
 | `+` `m` | the next free throw, made or missed. Write `23+1` or `23m1` if the foul named no shooter |
 | `23of` `23of5` | an offensive foul by 23, or by 23 on 5, which gives up the ball |
 | `5ff23` | a flagrant foul, for two free throws (or `x1`, `x3`) and the ball |
+| `5kf23` `5kf` | a take foul, for one free throw and the ball. Anyone on court may shoot it, and a bare `+` or `m` means the player fouled |
 | `5tf` `vtf` | a technical foul on 5, or on the visitors' bench, for one free throw (or `x0`, `x2`). Two players may share them, as in `vtfx2 11+1 4+1` |
 | `j32` `jh` | 32, or the home team, gets a jump ball or a held ball |
 | `12/5` | 12 comes in for 5 |

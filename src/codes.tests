@@ -62,9 +62,14 @@ expect parse("vtf").action == :foul(Foul { kind: :technical, by: none, on: none,
 expect parse("5tf23") fails :unknown
 expect parse("5tfx1+1") fails :bad_award
 expect parse("5ffx0") fails :bad_award
+expect parse("kf23") fails :unknown
+
+test "a take foul gives one free throw, and no other award" {
+  expect parse("5kf23x{each("0", "2", "3", "1+1")}") fails :bad_award
+}
 
 test "& goes only in front of a personal or flagrant foul, whose awards it doesn't change" {
-  for code in "5of 5tf vtf 1+2 1m3 + 1m1 r1 1t jh 3/1 h=1,2,3,4,5".words() {
+  for code in "5of 5kf 5kf23x1 5tf vtf 1+2 1m3 + 1m1 r1 1t jh 3/1 h=1,2,3,4,5".words() {
     expect parse("&{code}") fails :bad_ampersand
   }
 
@@ -141,6 +146,8 @@ const foul_spellings: List<(Text, Text, FoulKind, Award)> = [
   ("f", "x2", :personal, :two),
   ("f", "x3", :personal, :three),
   ("f", "x1+1", :personal, :one_and_one),
+  ("kf", "", :take_foul, :one),
+  ("kf", "x1", :take_foul, :one),
   ("of", "", :offensive, :nothing),
   ("ff", "", :flagrant, :two),
   ("ff", "x1", :flagrant, :one),

@@ -142,6 +142,11 @@ pub fn Court.play(edit self, code: Code) -> Play {
       and @ball == :held(by)
   }
 
+  // A take foul is never charged to the team with the ball, even just after a basket.
+  claim if succeeds and code.action is :foul(Foul { kind: :take_foul, .. }) {
+    not before.has_ball(result.side) and @ball == :held(result.side.other())
+  }
+
   // The ball does settle a shot by a shared number.
   claim if code is Code {
     side: none,
@@ -389,7 +394,7 @@ fn Ball.objection_to_foul(self, side: Side, foul: Foul) -> Objection? {
     _ if foul.has_ampersand => if @is_scored_on(side) { none } else { :no_score_for_ampersand }
     :personal if @is_and_one(side, foul) => none
     :personal if foul.award == :one => :no_basket_for_one_shot
-    :personal => if @holder() == side { :foul_by_offense(side) } else { none }
+    :personal | :take_foul => if @holder() == side { :foul_by_offense(side) } else { none }
     :offensive => @objection_to_using(side)
     :flagrant | :technical => none
   }

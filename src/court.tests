@@ -206,6 +206,34 @@ test "after a flagrant foul's free throws, the same team has the ball" {
   expect explicit("jh 23ff") fails Refusal.fits_both(_)
 }
 
+test "a take foul is accepted where a personal foul with no free throws is, in that possession" {
+  before = each("", "jh", "jv", "1+2", "1m2", "1m2 r5", "1t", "5f1x2 +", "5f1x2 + +", "jh vtf")
+  (by, on) = (each("23", "h23", "v23", "1", "5", "3"), each("", "11", "2", "6"))
+  personal = follow("{before} {by}f{on}") catch _ {
+    expect follow("{before} {by}kf{on}") fails Refusal(_)
+    return
+  }
+
+  expect follow("{before} {by}kf{on}").map(play => (play.side, play.possession))
+    == personal.map(play => (play.side, play.possession))
+}
+
+test "a take foul is never a foul on the basket" {
+  expect explicit("1+2 23kf11 +") == "h1+2 h23kfv11x1 v11+1"
+  expect explicit("1+2 23kfx1") == "h1+2 h23kfx1"
+  expect explicit("1+2 v5kf1") fails Refusal.impossible(:foul_by_offense(:visitors))
+}
+
+test "anyone on court shoots for a take foul, and that team keeps the ball" {
+  shot = each("+", "m", "23+1", "5m1")
+  expect explicit("1+2 1kf11 {shot} 23+2").ends_with("v23+2")
+  expect possessions("1+2 1kf11 {shot} 23+2") == "h1 v2 v2 v2"
+  expect explicit("1+2 1kf11 {shot} rv5") fails Refusal.impossible(:nothing_to_rebound)
+  expect explicit("1+2 1kf11 {shot} &h1f") fails Refusal.impossible(:no_score_for_ampersand)
+  expect explicit("1+2 1kf11 v4+1") fails Refusal.impossible(:not_on_court(:visitors, "4"))
+  expect explicit("1+2 {each("1kf", "1kf11 v4/11")} v+") fails Refusal.impossible(:unknown_shooter)
+}
+
 test "a technical foul leaves the ball where it was, and is in no possession" {
   expect explicit("jh 1tf 23+1 23+2") == "jh h1tfx1 v23+1 h23+2"
   expect possessions("jh 1tf 23m1 23m2 vtf 1+1 r1") == "h1 - - h1 - - h1"
@@ -241,6 +269,17 @@ test "a scorer who has left the court doesn't rule out a foul on the basket" {
 
 test "every kind of play that either team could have made needs its letter" {
   expect explicit(
-    each("j23", "jh j", "23m2b11", "t", "23of11", "23f11x2", "1m2 23f11", "jh 23ff11", "jh 23tf")
+    each(
+      "j23",
+      "jh j",
+      "23m2b11",
+      "t",
+      "23of11",
+      "23f11x2",
+      "1m2 23f11",
+      "1m2 23kf11",
+      "jh 23ff11",
+      "jh 23tf",
+    )
   ) fails Refusal.fits_both(_)
 }

@@ -2,12 +2,14 @@
 import ./teams { Both, Jersey, Lineup, Side }
 
 // A personal foul is by the defense, or by either team while the ball is loose. After a flagrant
-// foul, the fouled team shoots and then keeps the ball. A technical foul doesn't affect the ball.
+// foul or a take foul, the fouled team shoots and then keeps the ball. A technical foul doesn't
+// affect the ball.
 //
 // The parser tries the letters in this order, so "ff" has to come before "f".
 pub table FoulKind | letters: Str | usual_award: Award {
   flagrant         | "ff"         | :two
   personal         | "f"          | :nothing
+  take_foul        | "kf"         | :one
   offensive        | "of"         | :nothing
   technical        | "tf"         | :one
 }
@@ -23,6 +25,7 @@ pub table Award | code: Str | shots: Int {
 
 pub table can_award(kind: FoulKind, award: Award) -> Bool {
   :personal  | _                        => true
+  :take_foul | :one                     => true
   :offensive | :nothing                 => true
   :flagrant  | :one or :two or :three   => true
   :technical | :nothing or :one or :two => true
@@ -32,7 +35,7 @@ pub table can_award(kind: FoulKind, award: Award) -> Bool {
 pub fn FoulKind.can_come_with_score(self) -> Bool { self is :personal | :flagrant }
 
 // Whether any player on court may take each free throw, even though the shooter is known.
-pub fn FoulKind.lets_anyone_shoot(self) -> Bool { self == :technical }
+pub fn FoulKind.lets_anyone_shoot(self) -> Bool { self is :take_foul | :technical }
 
 pub data Foul {
   kind: FoulKind,

@@ -175,3 +175,34 @@ test "& is refused after a miss" with scenarios {
   reason = "7 isn't on court for Hawks, and a foul takes & only just after the other team's score"
   expect_refusal("{two_fives}q1 j32 11m2 &7f4x2 + +\n", "line 17, code 4 (&7f4x2): {reason}")
 }
+
+test "a take foul's free throw is the fouled team's, and so is the ball" with scenarios {
+  expected = """
+    Hawks (home) against Owls
+
+    Period 1
+    Possession  Clock  Score  Team   Play
+    1 Hawks                   Hawks  Novak #32 gets the jump ball
+                       2-0    Hawks  Reyes #11 makes a two
+    2 Owls      9:00          Hawks  Lin #5 commits a take foul on Berg #23, for 1 free throw and the ball
+                              Owls   Berg #23 misses free throw 1 of 1
+                       2-2    Owls   Tanaka #7 makes a two
+
+    """
+  expect_account("plays", "j32 11+2 @9:00 5kf23 m 7+2", expected)
+}
+
+test "anyone may shoot for a take foul or a technical one" with scenarios {
+  expected = two_fives + """
+    q1
+    jh32 v7kfh4x1 h11+1 vtfx2 h11+1 h4m1 htfx2 v7+1 v7+1 h4+2  # possession 1, Hawks
+    h4kfx1 v10+1 v10+3  # possession 2, Owls
+
+    """
+  expect_account("codes", "j32 7kf4 11+1 vtfx2 11+1 4m1 htfx2 7+1 + 4+2 4kf 10+1 10+3", expected)
+}
+
+test "a take foul over a loose ball needs a letter on shared numbers" with scenarios {
+  reason = "it could be either team, so write h5kfv23x1 for Hawks or v5kfh23x1 for Owls"
+  expect_refusal("{two_fives}q1 j32 11m2 5kf23 +\n", "line 17, code 4 (5kf23): {reason}")
+}

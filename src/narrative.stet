@@ -143,6 +143,7 @@ fn describe_turnover(turnover: Turnover, own: Roster, opposing: Roster) -> Text 
 fn describe_foul(foul: Foul, own: Roster, opposing: Roster) -> Text {
   name = match foul.kind {
     :personal => "a foul"
+    :take_foul => "a take foul"
     :offensive => "an offensive foul"
     :flagrant => "a flagrant foul"
     :technical => "a technical foul"
@@ -155,7 +156,7 @@ fn describe_foul(foul: Foul, own: Roster, opposing: Roster) -> Text {
   }
 
   by = if foul.by is some(jersey) { own.player_label(jersey) } else { "The bench" }
-  ball = if foul.kind == :flagrant { " and the ball" } else { "" }
+  ball = if foul.kind is :flagrant | :take_foul { " and the ball" } else { "" }
   "{by} commits {name}{mention(" on", opposing, foul.on)}{award}{ball}"
 }
 

@@ -29,6 +29,7 @@ expect last_described("5fx1+1") == "Tanaka #5 commits a foul, for a one-and-one"
 expect last_described("5f1x3 + m") == "Lin #1 misses free throw 2 of 3"
 expect last_described("5f1x1+1 +") == "Lin #1 makes the first of a one-and-one"
 expect last_described("5ff") == "Tanaka #5 commits a flagrant foul, for 2 free throws and the ball"
+expect last_described("5kf") == "Tanaka #5 commits a take foul, for 1 free throw and the ball"
 expect last_described("htf") == "The bench commits a technical foul, for 1 free throw"
 expect last_described("htf 5+1") == "Tanaka #5 makes technical free throw 1 of 1"
 

@@ -61,7 +61,7 @@ spec fn Court.may_foul(self, side: Side, foul: Foul) -> Bool {
     :flagrant => @trips.is_empty()
     :offensive => @trips.is_empty() and @may_attack(side)
     :personal if foul.award == :one => @trips.is_empty() and @was_just_scored_on(side)
-    :personal => @trips.is_empty() and not @has_ball(side)
+    :personal | :take_foul => @trips.is_empty() and not @has_ball(side)
   }
 }
 
@@ -71,11 +71,13 @@ spec fn Court.is_foul_on_basket(self, side: Side, foul: Foul) -> Bool {
     and @was_just_scored_on(side)
 }
 
-// A shooter who is known and still on court has to shoot, except for a technical foul. Otherwise
-// the code names one on court.
+// A shooter who is known and still on court has to shoot, except for a take foul or a technical
+// one. Otherwise the code names one on court.
 spec fn may_shoot(trip: Trip, own: Lineup, named: Jersey?) -> Bool {
   if trip.shooter is not none and is_in(own, trip.shooter) {
-    named is none or named == trip.shooter or (trip.kind == :technical and is_in(own, named))
+    named is none
+      or named == trip.shooter
+      or (trip.kind is :take_foul | :technical and is_in(own, named))
   } else {
     named is not none and is_in(own, named)
   }
@@ -187,7 +189,7 @@ spec fn Court.trips_after(self, play: Play) -> [Trip] {
     :foul(Foul { kind, award, on, .. }) if award != :nothing => {
       trip = Trip { side: play.side.other(), kind, award, shooter: on, lineups: @lineups }
 
-      // A technical foul's go ahead of a personal or flagrant foul's, but behind other technicals.
+      // A technical foul's go ahead of any other kind's, but behind other technicals.
       if @trips.last() is some(waiting) and waiting.kind != :technical {
         @trips[..@trips.size - 1] + [trip, waiting]
       } else {

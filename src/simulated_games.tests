@@ -17,7 +17,14 @@ const rosters: List<List<Text>> = [
 data Score { team: Int, scorer: Text, points: Int, fives: List<Text> }
 
 // The free throws for one foul. There's no shooter if the foul's code named none.
-data Trip { team: Int, shooter: Text?, award: Text, fives: List<Text>, is_technical: Bool = false }
+data Trip {
+  team: Int,
+  shooter: Text?,
+  award: Text,
+  fives: List<Text>,
+  is_technical: Bool = false,
+  anyone_shoots: Bool = false,
+}
 
 // What the play-by-play has beside a play's description.
 data Margin { possession: Text, clock: Text, score: Text = "", team: Int }
@@ -139,7 +146,15 @@ fn Simulation.call_technical(edit self) {
   award = ["0", "1", "1", "2"][@rng.below(4)]
   typed = "{needed_letter}{number}tf{if award == "1" { "" } else { "x{award}" }}"
   @write_play(team, typed, "{letter}{number}tfx{award}", in_possession: false)
-  trip = Trip { team: 1 - team, shooter: none, award, fives: @fives(), is_technical: true }
+  trip = Trip {
+    team: 1 - team,
+    shooter: none,
+    award,
+    fives: @fives(),
+    is_technical: true,
+    anyone_shoots: true,
+  }
+
   @technicals_due.push(trip)
 }
 
@@ -202,7 +217,7 @@ fn Simulation.free_throws(edit self, trip: Trip) -> Bool {
 
     // The analyst names the shooter only if the foul didn't, or another player takes over.
     known = @on_court[trip.team].first_where(number => number == at_the_line).map(it => "{it}")
-    shooter = if trip.is_technical { @anyone(trip.team) } else { known else @anyone(trip.team) }
+    shooter = if trip.anyone_shoots { @anyone(trip.team) } else { known else @anyone(trip.team) }
     at_the_line = shooter
     is_made = not @one_in(3)
     mark = if is_made { "+" } else { "m" }
@@ -258,7 +273,7 @@ fn Simulation.attack(edit self) -> Bool {
   defender = @anyone(defense)
   (own, opposing) = (letters[offense], letters[defense])
   value = 2 + @rng.below(2)
-  match @rng.below(13) {
+  match @rng.below(14) {
     0..=2 => {
       passer = @anyone(offense)
       (typed_assist, assist) = if passer == player {
@@ -308,6 +323,19 @@ fn Simulation.attack(edit self) -> Bool {
       true
     }
     11 => @jump_ball(@rng.below(2))
+    12 => {
+      @write_play(defense, "{defender}kf{player}", "{opposing}{defender}kf{own}{player}x1")
+      trip = Trip {
+        team: offense,
+        shooter: player,
+        award: "1",
+        fives: @fives(),
+        anyone_shoots: true,
+      }
+
+      _ = @free_throws(trip)
+      true
+    }
     else => {
       @technical_fouls()
       true
