@@ -206,3 +206,12 @@ test "a take foul over a loose ball needs a letter on shared numbers" with scena
   reason = "it could be either team, so write h5kfv23x1 for Hawks or v5kfh23x1 for Owls"
   expect_refusal("{two_fives}q1 j32 11m2 5kf23 +\n", "line 17, code 4 (5kf23): {reason}")
 }
+
+test "teams with the same name are refused at the second one's line" with scenarios {
+  five = "1\n2\n3\n4\n5\n"
+  (first, second) = each(("home", "visitors"), ("visitors", "home"))
+  expect_refusal(
+    "{first} Team #1\n{five}{second} Team #2\n{five}q1 jh 1+2\n",
+    "line 7: both teams have the same name, \"Team\"",
+  )
+}

@@ -7,6 +7,7 @@ pub type RosterError =
   | unnamed_team
   | player_before_team
   | repeated_team(Side)
+  | repeated_name(Text)
   | repeated_number(Jersey)
   | missing_team(Side)
   | too_few_players(Side)
@@ -18,6 +19,7 @@ pub fn RosterError.message(self) -> Text {
     :unnamed_team => "the team needs a name"
     :player_before_team => "put \"home NAME\" or \"visitors NAME\" above the players"
     :repeated_team(side) => "there's already a \"{side.name}\" roster"
+    :repeated_name(name) => "both teams have the same name, \"{name}\""
     :repeated_number(jersey) => "this team already has a number {jersey}"
     :missing_team(side) => "there's no \"{side.name}\" roster"
     :too_few_players(side) => "the \"{side.name}\" roster has fewer than five players"
@@ -44,9 +46,9 @@ pub fn RosterReader.add_line(edit self, words: [Str]) {
 
 fn RosterReader.add_team(edit self, side: Side, name: Str) {
   if name.is_empty() { fail RosterError.unnamed_team }
-  edit roster = @rosters.of(side)
-  if roster is not none { fail RosterError.repeated_team(side) }
-  roster = Roster { name }
+  if @rosters.of(side) is not none { fail RosterError.repeated_team(side) }
+  if @rosters.of(side.other())?.name == name { fail RosterError.repeated_name(name) }
+  @rosters.of(side) = Roster { name }
   @current = side
 }
 

@@ -21,6 +21,17 @@ test "a name can't send commands to the terminal" {
   expect read_rosters("home A\u{1b}[2J\n{five}visitors B\n{five}").home.name == "A\u{fffd}[2J"
 }
 
+test "two teams can't have names that would print alike" {
+  expect read_rosters("home A\n{five}visitors A") fails :repeated_name("A")
+  expect read_rosters("visitors A  B\n{five}home A\tB ") fails :repeated_name("A B")
+  expect read_rosters("home A\u{1}\n{five}visitors A\u{2}") fails :repeated_name("A\u{fffd}")
+}
+
+test "names that differ at all are two teams" {
+  other = each("HAWKS", "Hawks 2", "Hawk")
+  expect read_rosters("home Hawks\n{five}visitors {other}\n{five}").visitors.name == other
+}
+
 expect read_rosters("home A\n23m3") fails :unknown_line
 expect read_rosters("home") fails :unnamed_team
 expect read_rosters("4 Ann") fails :player_before_team
