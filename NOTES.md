@@ -1,8 +1,7 @@
 # Notes
 
 ## Open questions about the spec
-- **May a flagrant foul with `&` give no free throws?** The ticket allows "any award that its kind allows, or none". No other flagrant foul can, so `&7ffx0` is refused, and `&7ff` gives the usual two.
-- **Are team names that only look alike the same name?** Here they're the same only if they print as the same characters. So an `é` that's one character differs from an `e` with a combining accent, and a no-break space from a space, though a reader couldn't tell.
+- **When is a five "first credited with time", for ties in the box score?** Here it's at the later mark, or at the period's end, so a five with a play before that mark comes first. Two equal marks credit nobody, so they don't give a five its place in the order.
 
 ## Rules that must always hold
 1. A number that both teams have on court is never guessed. A code is accepted only if exactly one team could have made the play, and a later play never settles it.
@@ -12,6 +11,9 @@
 5. Free throws go to the team that was fouled, and play doesn't go on until they've all been taken.
 6. Player points and lineup points each add up to the team's score, and what one team's lineups allow is what the other team scored.
 7. The explicit codes, read back in, give the same game.
+8. No time is lost or counted twice. Each team's lineups' minutes add up to the time that the marks cover, and its players' to five times that.
+9. Each possession counts for exactly one lineup of each team.
+10. In the box score, players' points add up to the team's score, and their +/- to five times its margin.
 
 ## Other rules
 - A code that can't be resolved is refused. The command stops there, and prints no account.
@@ -20,7 +22,7 @@
 - Nobody has the ball when a period begins. The first play has to fit just one team, or have a team letter.
 - A miss needs its rebound, a foul or a jump ball before the next shot or turnover, unless the period ends. A missed free throw needs one only if it's the last for a personal foul, or the first of a one-and-one.
 - A personal foul with `x1`, or a personal or flagrant foul with `&`, is accepted only from a team that has just been scored on, with no free throw due. The score may be a field goal or a personal foul's last free throw, and clock marks, lineup changes and technical fouls may come in between. No other code takes `&`.
-- A foul with `&` is described like any other of its kind, and leaves the ball where that would. With no free throws, the team that scored has it again.
+- A foul with `&` is described like any other of its kind, and leaves the ball where that would. With no free throws, the team that scored has it again. A flagrant foul always gives some, so `&7ffx0` is refused.
 - With `x1`, a foul is the same play with or without `&`, and its explicit code has none. Only then is the scorer of a field goal taken to be the one fouled, unless the code names someone else.
 - A take foul is accepted just where a personal foul with no free throws is, and is in the possession that that would be in. It's never a foul on the basket. It gives exactly one free throw, and the fouled team keeps the ball, made or missed.
 - Anyone on court for the fouled team may shoot a take foul's free throw, or either of a technical foul's. A bare `+` or `m` means the player fouled, or the technical foul's first shooter.
@@ -29,8 +31,11 @@
 - Technical free throws are shot before any others that are due, in the order of their fouls. A technical foul on a player who isn't on court is written as the bench's.
 - If a shooter is substituted before a free throw, the next one has to name a player on court. That player gets the point, and so does the lineup from the foul.
 - A file may end at any point, even with free throws due, so a game in progress can be read.
-- Periods are numbered from 1 with no gaps, and may have any length. The clock can't go up within a period, and a mark is shown beside the next play. One that's followed by another mark, or by the end of its period, appears only in the explicit codes.
+- Periods are numbered from 1 with no gaps, and a mark of 1000 minutes or more is refused. The clock can't go up within a period, and a mark is shown beside the next play. One that's followed by another mark, or by the end of its period, appears only in the explicit codes.
+- The time between two marks in a period goes to the five on court at the later one, even between free throws. A period that another follows runs on from its last mark to 0:00, for the five on court at its end, even if the next is empty. No other time is anyone's.
+- For each team, a possession goes to the five credited with its last play other than a rebound, whichever team made that play.
 - A line ends at any of Unicode's line breaks, such as a lone CR or U+2028, and so does a comment or a name.
-- A file is refused, at the second team's line, if both teams' names would print exactly alike. That's after a comment is cut off, spaces are made single and control characters are replaced. Capitals count as a difference.
+- A file is refused, at the second team's line, if both teams' names would print exactly alike. That's after a comment is cut off, spaces are made single and control characters are replaced. Capitals count as a difference, and so do characters that only look alike.
 - Jersey numbers are compared as written, so 0 and 00 are different players. A player's name is optional. Codes may be in either case.
-- Lineups are listed in the order that they first played, with their numbers in roster order. Five who are credited with no play aren't listed, as between two substitutions in a row, or if they were on court only for an earlier foul's free throws.
+- In the points part, lineups are listed in the order that they first played, with their numbers in roster order. Five who are credited with no play aren't listed, as between two substitutions in a row, or if they were on court only for an earlier foul's free throws.
+- The box score lists those fives, and any others with time above zero. Most minutes come first, and ties go in the order that they were first credited with time or with a play that isn't a lineup change.
