@@ -1,5 +1,6 @@
 // The game written out in full as a game file, with one possession on each line.
 import ./game { Game, Period }
+import ./marks { clock_text }
 import ./plays { Possession }
 import ./teams { Both, Roster, Side }
 
@@ -40,7 +41,7 @@ fn lines_of(period: Period) -> List<Line> {
   var lines = List<Line>(), waiting = List<Text>()
   for entry in period.entries {
     match entry {
-      :clock(time) => waiting.push("@{time.text()}")
+      :clock(time) => waiting.push("@{clock_text(time)}")
       :play(play) => {
         waiting.push(play.explicit_code())
         if play.possession is none { continue }

@@ -215,3 +215,12 @@ test "teams with the same name are refused at the second one's line" with scenar
     "line 7: both teams have the same name, \"Team\"",
   )
 }
+
+test "a mark of 1000 minutes is a mistake in the game" with scenarios {
+  with_tool(() => {
+    expect run_command("--only plays", input: "{two_fives}q1 @1000:00 j32\n") == CommandResult {
+      exit_code: 1,
+      stderr: "courtside: line 17, code 2 (@1000:00): the clock has to be under 1000 minutes\n",
+    }
+  })
+}

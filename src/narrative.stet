@@ -3,6 +3,7 @@ import unicode
 import ./codes { Shot, Turnover }
 import ./fouls { Foul }
 import ./game { Game, plays_among, plays_in }
+import ./marks { clock_text }
 import ./plays { FreeThrow, Play, Possession, Rebound }
 import ./points { score_of, worth }
 import ./teams { Both, Jersey, Roster }
@@ -66,7 +67,7 @@ fn period_rows(game: Game, index: Size, edit score: Both<Int>) -> List<List<Text
     invariant has_row_for_each(rows, done, earlier)
 
     match entry {
-      :clock(time) => clock = time.text()
+      :clock(time) => clock = clock_text(time)
       :play(play) => {
         var new_possession = "", new_score = ""
         if play.possession is some(possession) and possession != latest_possession {
