@@ -42,6 +42,7 @@ fn lines_of(period: Period) -> List<Line> {
   for entry in period.entries {
     match entry {
       :clock(time) => waiting.push("@{clock_text(time)}")
+      :stint(_) => {}
       :play(play) => {
         waiting.push(play.explicit_code())
         if play.possession is none { continue }

@@ -4,10 +4,14 @@ import ./court { Court, Objection, Refusal }
 import ./marks { Mark, TimeLeft }
 import ./plays { Play }
 import ./rosters { RosterReader }
-import ./teams { Both, Roster }
+import ./teams { Both, Lineup, Roster }
 
 pub data Period { entries: List<Entry> = [] }
-pub type Entry = play(Play) | clock(TimeLeft)
+pub type Entry = play(Play) | clock(TimeLeft) | stint(Stint)
+
+// Time that ran off the clock, and the players who are credited with it. It's entered where it
+// ends, which is at a mark or at the end of its period.
+pub data Stint { tenths: Int, lineups: Both<Lineup> } where tenths > 0
 
 pub type Game {
   pub readonly periods: List<Period>,
@@ -237,14 +241,23 @@ fn Game.add_mark(edit self, mark: Mark) {
       expected = @periods.size + 1
       if number != expected { fail marks.MarkError.wrong_period(expected) }
       @court.start_period()
+      @record_time_until(0)
       @periods.push(Period {})
       @clock = none
     }
     :clock(time) => {
       if @clock is some(earlier) and time > earlier { fail marks.MarkError.clock_went_up(earlier) }
+      @record_time_until(time)
       @clock = time
       @record(:clock(time))
     }
+  }
+}
+
+// The time since this period's latest mark, if it has one, goes to the players on court now.
+fn Game.record_time_until(edit self, time: TimeLeft) {
+  if @clock is some(earlier) and earlier > time {
+    @record(:stint(Stint { tenths: earlier - time, lineups: @court.lineups }))
   }
 }
 

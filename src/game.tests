@@ -87,6 +87,29 @@ test "the clock only runs down within a period" {
   expect mistake_in("q1 @9:59 @10:00") != "no mistake"
 }
 
+// Returns each stint's tenths, and which of the home team's 1 and 3 is credited with them.
+fn stints_for(codes: Str) -> Text {
+  var stints = List<Text>()
+  for period in read("{sample_rosters}q1 {codes}").periods {
+    for entry in period.entries {
+      :stint(stint) = entry else continue
+      stints.push("{stint.tenths} to {if stint.lineups.home.has("1") { 1 } else { 3 }}")
+    }
+  }
+
+  stints.join(", ")
+}
+
+test stints_for {
+  "@10:00 jh @9:00 3/1 @8:59.5"          => "600 to 1, 5 to 3"
+  "@10:00 1+2 3/1 @9:00 1/3"             => "600 to 3"
+  "@10:00 jh @9:00 5f2x2 + 3/1 @8:00 +"  => "600 to 1, 600 to 3"
+  "1+2 @9:00 @9:00 5+2"                  => ""
+  "1+2 q2 5+2 q3"                        => ""
+  "@1:00 3/1 q2 1/3"                     => "600 to 3"
+  "@1:00 @0:00 3/1 q2 q3 @2:00 @1:30 jh" => "600 to 1, 300 to 3"
+}
+
 test "a period can't end with a free throw due" {
   expect mistake_in("q1 5f1x2 + q2") == "line 17, code 4 (q2): a free throw is due for Hawks"
 }

@@ -68,6 +68,7 @@ fn period_rows(game: Game, index: Size, edit score: Both<Int>) -> List<List<Text
 
     match entry {
       :clock(time) => clock = clock_text(time)
+      :stint(_) => {}
       :play(play) => {
         var new_possession = "", new_score = ""
         if play.possession is some(possession) and possession != latest_possession {
