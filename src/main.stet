@@ -4,6 +4,7 @@
 import cli
 import io
 import system
+import ./box_report
 import ./explicit
 import ./game { Game }
 import ./narrative
@@ -15,7 +16,7 @@ data Options {
   only: Section?,         // print just this part of the account
 }
 
-type Section = plays | codes | points
+type Section = plays | codes | points | box
 
 Options is cli.Cli { file as "FILE", only as "--only" }
 
@@ -29,6 +30,7 @@ fn section_text(account: Game, section: Section) -> Text {
     :plays => narrative.report(account)
     :codes => explicit.report(account)
     :points => points_report.report(account)
+    :box => box_report.report(account)
   }
 }
 

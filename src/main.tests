@@ -36,8 +36,11 @@ test "the whole account has every part, each under a heading" with scenarios {
     expect codes.contains("jh h23m3 rh11 @9:41 h11+2ah4  # possession 1, Hawks\n")
     points = run_command("game --only points").stdout
     expect points.starts_with("Hawks: 2 points in 1 possession\n")
+    box = run_command("game --only box").stdout
+    expect box.contains("ORtg")
     expect run_command("game") == CommandResult {
-      stdout: "== plays ==\n{expected_plays}\n== codes ==\n{codes}\n== points ==\n{points}",
+      stdout: "== plays ==\n{expected_plays}\n== codes ==\n{codes}\n== points ==\n{points}"
+        + "\n== box ==\n{box}",
     }
   })
 }

@@ -53,11 +53,14 @@ fn team_report(plays: [Play], side: Side, rosters: Both<Roster>) -> Text {
   roster = rosters.of(side)
   points = TeamPoints.of(plays, side)
   proof roster_has_every_point(plays, side, rosters)
-  score = points.score.with_noun("point", "points")
-  possessions = count_possessions(plays, side).with_noun("possession", "possessions")
   players = unicode.format_table(player_rows(points, roster), [:left, :right])
   lineups = unicode.format_table(lineup_rows(points, roster), [:left, :right, :right, :right])
-  "{roster.name}: {score} in {possessions}\n\n{players}\n{lineups}"
+  "{heading(plays, side, roster, points.score)}\n\n{players}\n{lineups}"
+}
+
+pub fn heading(plays: [Play], side: Side, roster: Roster, score: Int) -> Text {
+  possessions = count_possessions(plays, side).with_noun("possession", "possessions")
+  "{roster.name}: {score.with_noun("point", "points")} in {possessions}"
 }
 
 fn count_possessions(plays: [Play], side: Side) -> Int {
