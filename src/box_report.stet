@@ -1,12 +1,18 @@
 // The box score: each team's tables of players and of lineups.
 import unicode
 import ./game { Game }
-import ./lineup_stats { LineupStats, sum_of }
+import ./lineup_stats { LineupStats, OnCourt, on_court, sum_of }
 import ./marks { clock_text }
 import ./plays { Play }
 import ./points { TeamPoints }
-import ./points_report { heading }
+import ./points_report { heading, margin_text }
+import ./tallies { Stat, Tallies }
 import ./teams { Lineup, Roster, Side }
+
+const player_headings: List<Text> = [
+  "Player", "Min", "Pts", "FG", "3P", "FT", "OR", "DR", "Ast", "Stl", "Blk", "TO", "PF", "TF",
+  "+/-",
+]
 
 pub fn report(game: Game) -> Text {
   plays = game.plays()
@@ -17,7 +23,9 @@ fn team_report(game: Game, plays: [Play], side: Side) -> Text {
   roster = game.rosters().of(side)
   points = TeamPoints.of(plays, side)
   lineups = lineup_stats.by_lineup(game, plays, side, points)
-  "{heading(plays, side, roster, points.score)}\n\n{table_text(lineup_rows(lineups, roster))}"
+  player_table = table_text(player_rows(points, Tallies.of(plays, side), lineups, roster))
+  lineup_table = table_text(lineup_rows(lineups, roster))
+  "{heading(plays, side, roster, points.score)}\n\n{player_table}\n{lineup_table}"
 }
 
 // The first column is of names, and the rest are of numbers.
@@ -25,6 +33,64 @@ fn table_text(rows: [List<Text>]) -> Text {
   alignments: List<unicode.Align> =
     List.filled_by(rows[0].size, column => if column == 0 { :left } else { :right })
   unicode.format_table(rows, alignments)
+}
+
+fn player_rows(
+  points: TeamPoints,
+  tallies: Tallies,
+  lineups: Map<Lineup, LineupStats>,
+  roster: Roster,
+) -> List<List<Text>> {
+  var rows: List<List<Text>> = [player_headings]
+  var total_tenths = 0
+  for jersey, _ in roster.players {
+    played = on_court(lineups, jersey)
+    scored = points.by_player.get(jersey) else 0
+    counts = count_cells(stat => tallies.count(jersey, stat))
+    rows.push(player_row(roster.player_label(jersey), played, scored, counts))
+    total_tenths += played.tenths
+  }
+
+  rows.push(team_row(tallies))
+  total = OnCourt { tenths: total_tenths, margin: points.score - points.opponent_score }
+  rows.push(player_row("Total", total, points.score, count_cells(stat => tallies.total(stat))))
+  rows
+}
+
+fn player_row(label: Str, played: OnCourt, scored: Int, counts: [Text]) -> List<Text> {
+  var row: List<Text> = [label, clock_text(played.tenths), "{scored}"]
+  row.extend(counts)
+  row.push(margin_text(played.margin))
+  row
+}
+
+// Returns the cells from FG to TF.
+fn count_cells(count: fn(Stat) -> Int) -> List<Text> {
+  [
+    "{count(:field_goal)}-{count(:field_goal_attempt)}",
+    "{count(:three)}-{count(:three_attempt)}",
+    "{count(:free_throw)}-{count(:free_throw_attempt)}",
+    "{count(:offensive_rebound)}",
+    "{count(:defensive_rebound)}",
+    "{count(:assist)}",
+    "{count(:steal)}",
+    "{count(:block)}",
+    "{count(:turnover)}",
+    "{count(:personal_foul)}",
+    "{count(:technical_foul)}",
+  ]
+}
+
+// Only a rebound, a turnover or a technical foul can name no player.
+fn team_row(tallies: Tallies) -> List<Text> {
+  player_headings.map(column => match column {
+    "Player" => "Team"
+    "OR" => "{tallies.count(none, :offensive_rebound)}"
+    "DR" => "{tallies.count(none, :defensive_rebound)}"
+    "TO" => "{tallies.count(none, :turnover)}"
+    "TF" => "{tallies.count(none, :technical_foul)}"
+    else => "-"
+  })
 }
 
 fn lineup_rows(lineups: Map<Lineup, LineupStats>, roster: Roster) -> List<List<Text>> {

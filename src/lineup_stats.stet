@@ -2,7 +2,7 @@
 import ./game { Game }
 import ./plays { Play, Possession }
 import ./points { TeamPoints }
-import ./teams { Lineup, Side }
+import ./teams { Jersey, Lineup, Side }
 
 pub data LineupStats {
   tenths: Int = 0,
@@ -69,4 +69,19 @@ pub fn sum_of(lineups: [LineupStats]) -> LineupStats {
     scored: lineups.sum(stats => stats.scored),
     allowed: lineups.sum(stats => stats.allowed),
   }
+}
+
+// The time and the margin of all the lineups that a player was in.
+pub data OnCourt { tenths: Int = 0, margin: Int = 0 }
+
+pub fn on_court(lineups: Map<Lineup, LineupStats>, jersey: Jersey) -> OnCourt {
+  var total = OnCourt {}
+  for five, stats in lineups {
+    if five.has(jersey) {
+      total.tenths += stats.tenths
+      total.margin += stats.scored - stats.allowed
+    }
+  }
+
+  total
 }

@@ -111,6 +111,9 @@ fn lineup_rows(points: TeamPoints, roster: Roster) -> List<List<Text>> {
 fn lineup_row(label: Str, scored: Int, allowed: Int) -> List<Text> {
   claim number_in(result, 1) == scored and number_in(result, 2) == allowed
 
-  margin = scored - allowed
-  [label, "{scored}", "{allowed}", if margin > 0 { "+{margin}" } else { "{margin}" }]
+  [label, "{scored}", "{allowed}", margin_text(scored - allowed)]
+}
+
+pub fn margin_text(margin: Int) -> Text {
+  if margin > 0 { "+{margin}" } else { "{margin}" }
 }

@@ -35,6 +35,10 @@ pub fn Tallies.count(self, player: Jersey?, stat: Stat) -> Int {
   @counts.get((player, stat)) else 0
 }
 
+pub fn Tallies.total(self, stat: Stat) -> Int {
+  @counts.entry_list().sum(entry => if entry.key.1 == stat { entry.value } else { 0 })
+}
+
 fn Tallies.add(edit self, player: Jersey?, stat: Stat) { @counts.increment((player, stat)) }
 
 fn Tallies.add_own(edit self, play: Play) {
