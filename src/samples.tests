@@ -1,4 +1,5 @@
 // What the tests of several modules share.
+import ./box_report
 import ./explicit
 import ./game { Game }
 import ./narrative
@@ -34,4 +35,5 @@ pub fn expect_round_trip(original: Game) {
   expect explicit.report(again) == codes
   expect narrative.report(again) == narrative.report(original)
   expect points_report.report(again) == points_report.report(original)
+  expect box_report.report(again) == box_report.report(original)
 }

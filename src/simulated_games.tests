@@ -1,6 +1,7 @@
 // Plays out random games in which the truth is known, writes each down as briefly as an analyst
 // could, and checks that the program recovers the truth. The simulation calls none of its code.
 import random
+import ./box_report
 import ./explicit
 import ./game
 import ./narrative
@@ -15,6 +16,7 @@ const rosters: List<List<Text>> = [
 ]
 
 data Score { team: Int, scorer: Text, points: Int, fives: List<Text> }
+data Stint { tenths: Int, fives: List<Text> }
 
 // The free throws for one foul. There's no shooter if the foul's code named none.
 data Trip {
@@ -40,6 +42,11 @@ type Simulation {
   used_fives: List<List<Text>> = [[], []],
   technicals_due: List<Trip> = [],
   tenths_left: Int = 0,
+  is_clock_known: Bool = false,  // whether this period has had a mark
+  stints: List<Stint> = [],
+  timed_or_used_fives: List<List<Text>> = [[], []],
+  closing_fives: List<List<Text>> = [],  // who is credited with each possession
+  rebounds: List<(Text, Bool)> = [],     // who got each one, and whether it was offensive
   margins: List<Margin> = [],
   unshown_possession: Text = "",  // it's shown beside its first play
 }
@@ -62,13 +69,23 @@ fn Simulation.write_mark(edit self, mark: Str) {
   @spelled_out.push(mark)
 }
 
+fn Simulation.run_clock(edit self, tenths: Int) {
+  @tenths_left -= tenths
+  if not @is_clock_known or tenths == 0 { return }
+  @stints.push(Stint { tenths, fives: @fives() })
+  for side, five in @fives() { @timed_or_used_fives[side].push_unique(five) }
+}
+
+fn as_clock(tenths: Int) -> Text {
+  "{tenths / 600}:{(tenths % 600 / 10).zero_pad(2)}.{tenths % 10}".trim_suffix(".0")
+}
+
 // Returns the time that was marked, or nothing.
 fn Simulation.maybe_mark_clock(edit self) -> Text {
   if not @one_in(4) { return "" }
-  @tenths_left -= @rng.below(@tenths_left / 3 + 1)
-  seconds = @tenths_left / 10
-  fraction = if @tenths_left % 10 == 0 { "" } else { ".{@tenths_left % 10}" }
-  time = "{seconds / 60}:{(seconds % 60).zero_pad(2)}{fraction}"
+  @run_clock(@rng.below(@tenths_left / 3 + 1))
+  @is_clock_known = true
+  time = as_clock(@tenths_left)
   @write_mark("@{time}")
   time
 }
@@ -90,7 +107,15 @@ fn Simulation.write_play(
   in_possession: Bool = true,
 ) {
   @write(team, typed, spelled_out, in_possession)
-  for side, five in @fives() { @used_fives[side].push_unique(five) }
+  for side, five in @fives() {
+    @used_fives[side].push_unique(five)
+    @timed_or_used_fives[side].push_unique(five)
+  }
+
+  // A free throw needn't do this, since here it's always in its foul's possession.
+  if in_possession and not typed.starts_with("r") {
+    @closing_fives[@possessions.size - 1] = @fives()
+  }
 }
 
 // Credits the play that was just written.
@@ -185,6 +210,7 @@ fn Simulation.rebound(edit self) -> Bool {
   letter = letters[team]
   if @one_in(5) {
     @write_play(team, "r{letter}", "r{letter}")
+    @rebounds.push((letter, team == @offense))
   } else if @one_in(5) {
     // A foul in the fight for the ball gives it to the other team.
     @write_play(team, "{@letter_if_shared(team, number)}{number}f", "{letter}{number}f")
@@ -193,6 +219,7 @@ fn Simulation.rebound(edit self) -> Bool {
     return @jump_ball(team)
   } else {
     @write_play(team, "r{@letter_if_shared(team, number)}{number}", "r{letter}{number}")
+    @rebounds.push(("{letter}{number}", team == @offense))
   }
 
   team == @offense
@@ -345,6 +372,7 @@ fn Simulation.attack(edit self) -> Bool {
 
 fn Simulation.begin_possession(edit self) {
   @possessions.push(@offense)
+  @closing_fives.push([])
   @unshown_possession = "{@possessions.size} T{@offense}"
 }
 
@@ -359,6 +387,8 @@ fn Simulation.first_play(edit self) -> Bool {
 
 fn Simulation.play_period(edit self, number: Int) {
   @write_mark("q{number}")
+  @run_clock(@tenths_left)
+  @is_clock_known = false
   @tenths_left = 6000
   @offense = @rng.below(2)
   for turn in 0..1 + @rng.below(12) {
@@ -394,13 +424,22 @@ fn simulate_game(seed: u64) -> Simulation {
   played
 }
 
+fn Simulation.points_where(self, counts: fn(Score) -> Bool) -> Int {
+  @scores.filter(counts).sum(score => score.points)
+}
+
+fn Simulation.expected_heading(self, team: Int) -> Text {
+  points = @points_where(score => score.team == team).with_noun("point", "points")
+  possessions = @possessions.count(side => side == team).with_noun("possession", "possessions")
+  "T{team}: {points} in {possessions}"
+}
+
 // Returns the words of one team's tables.
 fn Simulation.expected_points(self, team: Int) -> Text {
   own = @scores.filter(score => score.team == team)
   against = @scores.filter(score => score.team != team)
   total = own.sum(score => score.points)
-  possessions = @possessions.count(side => side == team).with_noun("possession", "possessions")
-  var text = "T{team}: {total.with_noun("point", "points")} in {possessions} Player Points"
+  var text = "{@expected_heading(team)} Player Points"
   for number in rosters[team] {
     text.add(" #{number} {own.filter(score => score.scorer == number).sum(score => score.points)}")
   }
@@ -418,6 +457,101 @@ fn Simulation.expected_points(self, team: Int) -> Text {
 fn with_margin(scored: Int, allowed: Int) -> Text {
   "{scored} {allowed} {if scored > allowed { "+" } else { "" }}{scored - allowed}"
 }
+
+fn Simulation.expected_box(self, team: Int) -> Text {
+  var text = "{@expected_heading(team)} Player Min Pts FG 3P FT OR DR Ast Stl Blk TO PF TF +/-"
+  var total_tenths = 0
+  for number in rosters[team] {
+    sums = @sums_for(team, five => five.words().has(number))
+    points = @points_where(score => score.team == team and score.scorer == number)
+    counts = @expected_counts(team, [number]).join(" ")
+    text.add(" #{number} {as_clock(sums.tenths)} {points} {counts} {sums.margin()}")
+    total_tenths += sums.tenths
+  }
+
+  unnamed = @expected_counts(team, [""])
+  text.add(" Team - - - - - {unnamed[3]} {unnamed[4]} - - - {unnamed[8]} - {unnamed[10]} -")
+  total = @sums_for(team, _ => true)
+  all_counts = @expected_counts(team, rosters[team] + [""]).join(" ")
+  text.add(" Total {as_clock(total_tenths)} {total.scored} {all_counts} {total.margin()}")
+
+  text.add(" Lineup Min Off Def Scored Allowed ORtg DRtg Net")
+  lineups = @timed_or_used_fives[team].map(five => (five, @sums_for(team, it => it == five)))
+  for (five, sums) in lineups.sorted_by(lineup => -lineup.1.tenths) {
+    text.add(" {five} {sums.cells()}")
+  }
+
+  "{text} Total {total.cells()}"
+}
+
+// Returns the cells from FG to TF for these numbers together. An empty number is the team's.
+fn Simulation.expected_counts(self, team: Int, numbers: [Text]) -> List<Text> {
+  players = numbers.map(number => "{letters[team]}{number}")
+  actions = players.flat_map(player => @spelled_out.filter_map(code => {
+    "{try code.trim_prefix("&").strip_prefix(player)}."
+  }))
+
+  var cells = List<Text>()
+  for values in ["23", "3", "1"] {
+    made = actions.count(action => action[0] == '+' and values.has(action[1]))
+    missed = actions.count(action => action[0] == 'm' and values.has(action[1]))
+    cells.push("{made}-{made + missed}")
+  }
+
+  for is_offensive in [true, false] {
+    cells.push("{@rebounds.count(it => players.has(it.0) and it.1 == is_offensive)}")
+  }
+
+  for marker in ["a", "s", "b"] {
+    cells.push("{@spelled_out.count(code => players.any(it => code.ends_with("{marker}{it}")))}")
+  }
+
+  for kinds in ["t. ts of", "f kf of", "tf"] {
+    cells.push("{actions.count(action => kinds.words().any(kind => action.starts_with(kind)))}")
+  }
+
+  cells
+}
+
+data Sums { tenths: Int, offense: Int, defense: Int, scored: Int, allowed: Int }
+
+// Adds up whichever of a team's fives are picked.
+fn Simulation.sums_for(self, team: Int, is_picked: fn(Str) -> Bool) -> Sums {
+  var teams = List<Int>()
+  for index, fives in @closing_fives {
+    if is_picked(fives[team]) { teams.push(@possessions[index]) }
+  }
+
+  Sums {
+    tenths: @stints.filter(stint => is_picked(stint.fives[team])).sum(stint => stint.tenths),
+    offense: teams.count(side => side == team),
+    defense: teams.count(side => side != team),
+    scored: @points_where(score => score.team == team and is_picked(score.fives[team])),
+    allowed: @points_where(score => score.team != team and is_picked(score.fives[team])),
+  }
+}
+
+fn Sums.margin(self) -> Text {
+  "{if @scored > @allowed { "+" } else { "" }}{@scored - @allowed}"
+}
+
+fn Sums.cells(self) -> Text {
+  ratings = [per_thousand(@scored, @offense), per_thousand(@allowed, @defense)]
+  shown = ratings.map(rating => rating.map(as_decimal) else "-").join(" ")
+  net = if ratings is [some(own), some(other)] {
+    "{if own > other { "+" } else { "" }}{as_decimal(own - other)}"
+  } else {
+    "-"
+  }
+
+  "{as_clock(@tenths)} {@offense} {@defense} {@scored} {@allowed} {shown} {net}"
+}
+
+fn per_thousand(points: Int, possessions: Int) -> Int? {
+  if possessions == 0 { none } else { (2000 * points + possessions) / (2 * possessions) }
+}
+
+fn as_decimal(tenths: Int) -> Text { (F64(tenths) / 10.0).to_fixed(1) }
 
 fn single_spaced(text: Str) -> Text { text.words().list().join(" ") }
 
@@ -458,4 +592,7 @@ test "the shortest codes expand to what really happened" (seed: u64) {
 
   expect single_spaced(points_report.report(account))
     == "{played.expected_points(0)} {played.expected_points(1)}"
+
+  expect single_spaced(box_report.report(account))
+    == "{played.expected_box(0)} {played.expected_box(1)}"
 }
