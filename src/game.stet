@@ -4,7 +4,7 @@ import ./court { Court, Objection, Refusal }
 import ./marks { Mark, TimeLeft }
 import ./plays { Play }
 import ./rosters { RosterReader }
-import ./teams { Both, Lineup, Roster }
+import ./teams { Both, Lineup, Roster, are_drawn_from }
 
 pub data Period { entries: List<Entry> = [] }
 pub type Entry = play(Play) | clock(TimeLeft) | stint(Stint)
@@ -21,12 +21,36 @@ pub type Game {
   // So the tables, which list the players on the roster, leave out no scorer.
   claim every play in plays_in(@periods) { play.is_within(@court.rosters) }
 
+  // No time is lost or counted twice, and it all goes to players on the rosters.
+  claim stints_in(@periods).sum(stint => stint.tenths) == time_covered(@periods)
+  claim every stint in stints_in(@periods) { are_drawn_from(stint.lineups, @court.rosters) }
+  claim @clock == latest_mark(@periods)
+
 pub spec fn plays_among(entries: [Entry]) -> List<Play> {
   entries.filter_map(entry => entry.as_play())
 }
 
 pub spec fn plays_in(periods: [Period]) -> List<Play> {
   periods.flat_map(period => plays_among(period.entries))
+}
+
+pub spec fn stints_among(entries: [Entry]) -> List<Stint> {
+  entries.filter_map(entry => if entry is :stint(stint) { stint } else { none })
+}
+
+pub spec fn stints_in(periods: [Period]) -> List<Stint> {
+  periods.flat_map(period => stints_among(period.entries))
+}
+
+spec fn marks_of(period: Period) -> List<TimeLeft> {
+  period.entries.filter_map(entry => if entry is :clock(time) { time } else { none })
+}
+
+spec fn latest_mark(periods: [Period]) -> TimeLeft? { marks_of(try periods.last()).last() }
+
+// Each period runs from its first mark to 0:00, except that the last one stops at its last mark.
+pub spec fn time_covered(periods: [Period]) -> Int {
+  periods.sum(period => marks_of(period).first() else 0) - (latest_mark(periods) else 0)
 }
 
 // Every word that isn't a clock mark or a period's is a code.
@@ -188,6 +212,9 @@ fn Game.add(edit self, word: Str) {
       and is_read_from(play, word)
   }
 
+  // Only a mark makes time pass.
+  claim if succeeds and is_code(word) { stints_in(@periods) == stints_in(old @periods) }
+
   // That play is the court's, so it follows the rules of play. The court is asked once, about the
   // code as it was typed, and the game goes on from where that leaves it.
   claim Court.play.calls.size <= 1
@@ -219,7 +246,7 @@ fn Game.add(edit self, word: Str) {
     @add_mark(mark)
   } else {
     play = @court.play(codes.parse(word))
-    @record(:play(play))
+    record(edit @periods, :play(play))
   }
 }
 
@@ -236,37 +263,49 @@ fn Game.add_mark(edit self, mark: Mark) {
     any Court.start_period(started) returned _ { identical(@court, started) }
   }
 
+  // The time since the period's latest mark goes to the players who are on court now.
+  spec until = if mark is :clock(time) { time } else { 0 }
+  claim if succeeds and mark is :clock(time) { latest_mark(@periods) == time }
+  claim if succeeds and latest_mark(old @periods) is some(earlier) and earlier != until {
+    stints_in(@periods).last() is some(stint)
+      and stints_in(@periods) == stints_in(old @periods) + [stint]
+      and stint.tenths == earlier - until
+      and stint.lineups == @court.lineups
+  } else {
+    stints_in(@periods) == stints_in(old @periods)
+  }
+
   match mark {
     :period(number) => {
       expected = @periods.size + 1
       if number != expected { fail marks.MarkError.wrong_period(expected) }
       @court.start_period()
-      @record_time_until(0)
+      if @stint_until(0) is some(stint) { record(edit @periods, :stint(stint)) }
       @periods.push(Period {})
       @clock = none
     }
     :clock(time) => {
       if @clock is some(earlier) and time > earlier { fail marks.MarkError.clock_went_up(earlier) }
-      @record_time_until(time)
+      if @stint_until(time) is some(stint) { record(edit @periods, :stint(stint)) }
       @clock = time
-      @record(:clock(time))
+      record(edit @periods, :clock(time))
     }
   }
 }
 
-// The time since this period's latest mark, if it has one, goes to the players on court now.
-fn Game.record_time_until(edit self, time: TimeLeft) {
-  if @clock is some(earlier) and earlier > time {
-    @record(:stint(Stint { tenths: earlier - time, lineups: @court.lineups }))
-  }
+// Returns the time since this period's latest mark, or none if it has no mark or none has passed.
+fn Game.stint_until(self, time: TimeLeft) -> Stint? {
+  earlier = try @clock
+  if earlier > time { Stint { tenths: earlier - time, lineups: @court.lineups } } else { none }
 }
 
-fn Game.record(edit self, take entry: Entry) {
-  proved require if entry is :play(play) { play.is_within(@court.rosters) }
-  claim plays_in(@periods)
-    == plays_in(old @periods) + if old entry is :play(play) { [play] } else { [] }
+fn record(edit periods: List<Period>, take entry: Entry) {
+  claim plays_in(periods)
+    == plays_in(old periods) + if old entry is :play(play) { [play] } else { [] }
+  claim stints_in(periods)
+    == stints_in(old periods) + if old entry is :stint(stint) { [stint] } else { [] }
 
-  edit period = @periods.last() else panic("the first word after the rosters starts a period")
+  edit period = periods.last() else panic("the first word after the rosters starts a period")
   period.entries.push(entry)
 }
 
