@@ -1,6 +1,6 @@
 // The box score: each team's tables of players and of lineups.
 import unicode
-import ./game { Game }
+import ./game { Game, plays_in }
 import ./lineup_stats { LineupStats, OnCourt, on_court, sum_of }
 import ./marks { clock_text }
 import ./plays { Play }
@@ -20,9 +20,11 @@ pub fn report(game: Game) -> Text {
 }
 
 fn team_report(game: Game, plays: [Play], side: Side) -> Text {
+  proved require plays == plays_in(game.periods)
+
   roster = game.rosters().of(side)
   points = TeamPoints.of(plays, side)
-  lineups = lineup_stats.by_lineup(game, plays, side, points)
+  lineups = lineup_stats.by_lineup(game, plays, side)
   player_table = table_text(player_rows(points, Tallies.of(plays, side), lineups, roster))
   lineup_table = table_text(lineup_rows(lineups, roster))
   "{heading(plays, side, roster, points.score)}\n\n{player_table}\n{lineup_table}"

@@ -53,6 +53,11 @@ pub fn Court.new(take rosters: Both<Roster>) -> Court {
   Court { rosters, lineups }
 }
 
+// This is none until the period has had one.
+pub spec fn Court.latest_possession(self) -> Possession? {
+  Possession { number: @possession_count, side: try @offense }
+}
+
 fn starters(roster: Roster) -> Lineup {
   roster.starters() else panic("a roster that was read has five players")
 }

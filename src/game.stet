@@ -2,7 +2,7 @@
 import ./codes
 import ./court { Court, Objection, Refusal }
 import ./marks { Mark, TimeLeft }
-import ./plays { Play }
+import ./plays { Play, Possession }
 import ./rosters { RosterReader }
 import ./teams { Both, Lineup, Roster, are_drawn_from }
 
@@ -25,6 +25,23 @@ pub type Game {
   claim stints_in(@periods).sum(stint => stint.tenths) == time_covered(@periods)
   claim every stint in stints_in(@periods) { are_drawn_from(stint.lineups, @court.rosters) }
   claim @clock == latest_mark(@periods)
+
+  // No possession is made of rebounds alone, so each has a five to go to.
+  claim every play in plays_in(@periods) {
+    if play.possession is some(possession) {
+      has_more_than_rebounds(plays_in(@periods), possession)
+    }
+  }
+
+  claim if @court.latest_possession() is some(possession) {
+    has_more_than_rebounds(plays_in(@periods), possession)
+  }
+
+pub spec fn has_more_than_rebounds(plays: [Play], possession: Possession) -> Bool {
+  any play in plays {
+    play.possession == possession and play.event is not :rebound(_)
+  }
+}
 
 pub spec fn plays_among(entries: [Entry]) -> List<Play> {
   entries.filter_map(entry => entry.as_play())
