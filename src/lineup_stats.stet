@@ -5,7 +5,7 @@ import ./game {
 }
 import ./plays { Play, Possession }
 import ./points { score_of, worth }
-import ./teams { Jersey, Lineup, Side, is_drawn_from }
+import ./teams { Jersey, Lineup, Roster, Side, is_drawn_from }
 
 pub data LineupStats {
   tenths: Int = 0,
@@ -229,6 +229,12 @@ fn credited_fives(plays: [Play], side: Side) -> Map<Possession, Lineup> {
 }
 
 pub fn sum_of(lineups: [LineupStats]) -> LineupStats {
+  claim result.tenths == lineups.sum(it => it.tenths)
+  claim result.possessions == lineups.sum(it => it.possessions)
+  claim result.opponent_possessions == lineups.sum(it => it.opponent_possessions)
+  claim result.scored == lineups.sum(it => it.scored)
+  claim result.allowed == lineups.sum(it => it.allowed)
+
   var total = LineupStats {}
   for stats in lineups { total = total.plus(stats) }
   total
@@ -237,7 +243,61 @@ pub fn sum_of(lineups: [LineupStats]) -> LineupStats {
 // The time and the margin of all the lineups that a player was in.
 pub data OnCourt { tenths: Int = 0, margin: Int = 0 }
 
+pub spec fn time_of_player(lineups: [MapEntry<Lineup, LineupStats>], jersey: Jersey) -> Int {
+  lineups.sum(it => if it.key.jerseys.has(jersey) { it.value.tenths } else { 0 })
+}
+
+pub spec fn margin_of_player(lineups: [MapEntry<Lineup, LineupStats>], jersey: Jersey) -> Int {
+  lineups.sum(it => if it.key.jerseys.has(jersey) { it.value.scored - it.value.allowed } else { 0 })
+}
+
+// Going down the roster finds each lineup's time and margin five times.
+pub proof fn roster_has_each_lineup_five_times(
+  lineups: [MapEntry<Lineup, LineupStats>],
+  roster: Roster,
+) {
+  require every lineup in lineups { is_drawn_from(lineup.key, roster) }
+
+  spec jerseys = roster.players.keys()
+  claim jerseys.sum(jersey => time_of_player(lineups, jersey))
+    == 5 * lineups.sum(it => it.value.tenths)
+  claim jerseys.sum(jersey => margin_of_player(lineups, jersey))
+    == 5 * lineups.sum(it => it.value.scored - it.value.allowed)
+
+  if lineups.last() is some(last) {
+    roster_has_each_lineup_five_times(lineups[..lineups.size - 1], roster)
+    roster_has_each_once(last.key.jerseys, roster, last.value.tenths)
+    roster_has_each_once(last.key.jerseys, roster, last.value.scored - last.value.allowed)
+    prove every jersey in jerseys {
+      margin_of_player(lineups, jersey)
+        == margin_of_player(lineups[..lineups.size - 1], jersey)
+          + if last.key.jerseys.has(jersey) { last.value.scored - last.value.allowed } else { 0 }
+    }
+
+    prove jerseys.sum(jersey => if last.key.jerseys.has(jersey) {
+      last.value.scored - last.value.allowed
+    } else {
+      0
+    }) == 5 * (last.value.scored - last.value.allowed)
+  }
+}
+
+proof fn roster_has_each_once(players: [Jersey], roster: Roster, amount: Int) {
+  require every jersey in players { roster.players.has(jersey) and players.count_of(jersey) == 1 }
+
+  spec jerseys = roster.players.keys()
+  claim jerseys.sum(jersey => if players.has(jersey) { amount } else { 0 }) == players.size * amount
+
+  if players.last() is some(last) {
+    roster_has_each_once(players[..players.size - 1], roster, amount)
+    prove jerseys.sum(jersey => if jersey == last { amount } else { 0 }) == amount
+  }
+}
+
 pub fn on_court(lineups: Map<Lineup, LineupStats>, jersey: Jersey) -> OnCourt {
+  claim result.tenths == time_of_player(lineups.entry_list(), jersey)
+  claim result.margin == margin_of_player(lineups.entry_list(), jersey)
+
   var total = OnCourt {}
   for five, stats in lineups {
     if five.has(jersey) {

@@ -14,12 +14,12 @@ pub fn report(game: Game) -> Text {
   Side.all.map(side => team_report(plays, side, game.rosters())).join("\n")
 }
 
-spec fn number_in(row: [Text], column: Int) -> Int {
+pub spec fn number_in(row: [Text], column: Int) -> Int {
   if row.get(column) is some(cell) { parsed_int(cell) else 0 } else { 0 }
 }
 
 // The numbers between the heading and the last row add up to `total`, which the last row shows.
-spec fn adds_up(rows: [List<Text>], column: Int, total: Int) -> Bool {
+pub spec fn adds_up(rows: [List<Text>], column: Int, total: Int) -> Bool {
   rows.size >= 2
     and rows[1..rows.size - 1].sum(row => number_in(row, column)) == total
     and number_in(rows[rows.size - 1], column) == total
@@ -115,5 +115,7 @@ fn lineup_row(label: Str, scored: Int, allowed: Int) -> List<Text> {
 }
 
 pub fn margin_text(margin: Int) -> Text {
+  claim parsed_int(result) == margin
+
   if margin > 0 { "+{margin}" } else { "{margin}" }
 }
