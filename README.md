@@ -1,10 +1,10 @@
 # Courtside Possession Codes
 
-`courtside` expands a basketball analyst's few keystrokes per play into a full account. It infers the team from who has the ball, follows free throws and divides the game into possessions. It prints the plays in words, the same plays in fully explicit codes, and the points of each player and each lineup.
+`courtside` expands a basketball analyst's few keystrokes per play into a full account. It infers the team from who has the ball, follows free throws and divides the game into possessions. It prints the plays in words, the same plays in fully explicit codes, the points of each player and each lineup, and a box score with minutes and lineup ratings.
 
     stet build                                       # writes tmp/main
     tmp/main examples/hawks-owls.txt                 # the whole account
-    tmp/main --only points < examples/hawks-owls.txt # or --only plays, or --only codes
+    tmp/main --only points < examples/hawks-owls.txt # or --only plays, codes or box
 
 It exits with 1 for a mistake in the game, 2 for a wrong option or a file that can't be read, and 3 if the account couldn't be written. A closed pipe ends it with 141.
 
@@ -58,7 +58,7 @@ With `--only plays`, that prints:
 | `12/5` | 12 comes in for 5 |
 | `h=23,11,4,5,12` | the home team's whole five, as after a break |
 | `q2` | the next period begins. Overtimes carry on the count |
-| `@7:05` `@0:03.4` | the time that's left in the period |
+| `@7:05` `@0:03.4` | the time that's left in the period, which has to be under 1000 minutes |
 
 **After a basket, a personal foul with neither `&` nor `x1` is the scoring team's,** since the other team has the ball by then. If both teams have a 5 and a 23, `11+2 5f23x2 + +` makes it 2-2, and `11+2 &5f23x2 + +` makes it 4-0.
 
@@ -67,6 +67,52 @@ Any number can have `h` (home) or `v` (visitors) in front. You need that only if
     courtside: line 15, code 5 (r5): it could be either team, so write rh5 for Hawks or rv5 for Owls
 
 The explicit codes are themselves a game file. NOTES.md has the finer rules.
+
+## The box score
+With `--only box`, the game above prints this, and then the same for the Owls:
+
+    Hawks: 2 points in 1 possession
+
+    Player       Min  Pts   FG   3P   FT  OR  DR  Ast  Stl  Blk  TO  PF  TF  +/-
+    Okafor #23  0:39    0  0-1  0-1  0-0   0   0    0    0    0   0   0   0   -1
+    Reyes #11   0:39    2  1-1  0-0  0-0   1   0    0    0    0   0   0   0   -1
+    Diaz #4     0:39    0  0-0  0-0  0-0   0   0    1    0    0   0   0   0   -1
+    Lin #5      0:39    0  0-0  0-0  0-0   0   0    0    0    0   0   0   0   -1
+    Novak #32   0:39    0  0-0  0-0  0-0   0   0    0    0    0   0   0   0   -1
+    Team           -    -    -    -    -   0   0    -    -    -   0   -   0    -
+    Total       3:15    2  1-2  0-1  0-0   1   0    1    0    0   0   0   0   -1
+
+    Lineup         Min  Off  Def  Scored  Allowed   ORtg   DRtg     Net
+    23 11 4 5 32  0:39    1    1       2        3  200.0  300.0  -100.0
+    Total         0:39    1    1       2        3  200.0  300.0  -100.0
+
+| A player's | Meaning |
+|-|-|
+| Min | time on court, written like the clock, with any tenths |
+| Pts | points |
+| FG, 3P, FT | field goals, threes and free throws, as made-attempted. FG includes threes, and FT includes every kind that was shot |
+| OR, DR | offensive and defensive rebounds |
+| Ast, Stl, Blk | assists, steals and blocks |
+| TO | turnovers, including offensive fouls |
+| PF, TF | TF counts technical fouls, and PF all others |
+| +/- | the margin of all the lineups that the player was in, so a free throw counts for the five at the foul |
+
+The Team row has the rebounds, turnovers and technical fouls that name no player. Total adds up each column, but its +/- is the team's margin.
+
+| A lineup's | Meaning |
+|-|-|
+| Min | time on court together |
+| Off, Def | the team's possessions and the opponent's. Each goes to the five credited with its last play other than a rebound |
+| Scored, Allowed | points, as in the points part, including technical free throws |
+| ORtg, DRtg | Scored per 100 Off, and Allowed per 100 Def, with halves rounded up. With no such possessions, it's `-` |
+| Net | ORtg less DRtg, as they're printed, or `-` if either is |
+
+A five is listed if it has any time or a play, and most minutes come first. Total has the team's sums, and the ratings of those sums.
+
+The columns are only as good as the codes:
+- **For true minutes, open each period with a mark, put one before each substitution, and end with `@0:00`.** The time between two marks goes to the five on court at the later one, so a lineup change happens at the latest mark before it. Time before a period's first mark is nobody's. A period that another follows runs on to 0:00, but the file's last one stops at its last mark.
+- **For a shooter fouled on a miss, write only the foul.** Every recorded miss is an attempt, even if a foul follows.
+- **A rating over a few possessions says little.** A possession is never split, so one five can have its points while the next has the possession. Technical free throws add points with no possession at all.
 
 ## What's proved
 The proofs begin once a word has been read as a code, and end at the cells of the printed tables. They hold the program to src/rules.stet, which states the rules of play apart from the code that applies them. Reading a code or a mark and making its play can't panic, short of 2^63 possessions. That the rest doesn't is only tested.
@@ -87,16 +133,23 @@ For a whole file:
 - Every scorer is on the roster. Each team has both tables. The rows of the player table and of the lineup table each add up to their total, which is the team's score, and the points allowed add up to the other team's.
 - The play-by-play has every period in order, with one row for each play, and the score beside a basket is the whole game's so far.
 
+For the box score:
+- **No time is lost or counted twice.** The time since a period's latest mark goes to the five on court at the next mark, or when the next period begins. Each team's lineups' minutes add up to the time that the marks cover, and its players' to five times that. Writing a time like the clock is only tested.
+- **Each possession counts for exactly one lineup of each team,** the one credited with its last play other than a rebound. Every possession has such a play.
+- **Players' points add up to the team's score, and their +/- to five times its margin.** Each player's row has their own points, and the minutes and margin of the lineups that they were in. Each lineup's row has its own Min, Off, Def, Scored and Allowed, and those add up to the Total row.
+- A rating is worked out to the nearest tenth, with halves rounded up, and there's none just when there are no possessions. Which columns it's worked out from, and how it's printed, are only tested.
+
 ## What's checked as it runs
 A foul can only give a number of free throws that its kind allows, and only a personal or flagrant foul can have an `&`.
 
 ## What's only tested
-- Reading a word as a code, and reading the rosters and the marks, including that the teams' names differ, that periods come in order and that the clock runs down.
-- The rest of what's printed: descriptions, names and labels, the possession and clock columns, +/-, each team's heading with its count of possessions, the tables' layout and the reasons for refusals. So is which lineups are listed when they have no points, and in what order.
+- Reading a word as a code, and reading the rosters and the marks, including that the teams' names differ, that periods come in order, and that the clock is under 1000 minutes and runs down.
+- The rest of what's printed: descriptions, names and labels, the possession and clock columns, the points part's +/-, each team's heading with its count of possessions, the tables' layout and the reasons for refusals. So is which lineups are listed when they have no points, and in what order.
+- The box score's columns from FG to TF, its Team row, and Net.
 - That the explicit codes, as text, read back as the same game.
 
 Besides examples, the tests:
 - end a game's lines with every kind of line break, with and without comments.
 - spell each kind of code, with and without team letters.
-- play out random games whose truth is known, write them in the shortest codes, and compare the explicit codes, possessions, clock, running score and points. These have overtimes, held balls, fouls that come with a basket, take fouls, shared technical free throws, technical fouls while a free throw is due or a miss is loose, and shooters who leave the court.
+- play out random games whose truth is known, write them in the shortest codes, and compare the explicit codes, possessions, clock, running score, points and every cell of the box score. These have overtimes, held balls, fouls that come with a basket, take fouls, shared technical free throws, technical fouls while a free throw is due or a miss is loose, and shooters who leave the court.
 - build games from whichever random codes are accepted, and read their explicit codes back in.
