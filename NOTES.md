@@ -1,7 +1,7 @@
 # Notes
 
 ## Open questions about the spec
-- **When is a five "first credited with time", for ties in the box score?** Here it's at the later mark, or at the period's end, so a five with a play before that mark comes first. Two equal marks credit nobody, so they don't give a five its place in the order.
+- **What if the player who got the ball is taken off before a field goal with no number, as in `r11 12/11 +2`?** The ticket lets lineup changes come in between, but rule 2 keeps the shot from 11, and rule 11 from anyone else. Here it's refused, saying that 11 isn't on court, so the shooter's number is needed. If 11 is back on court by then, it's 11's.
 
 ## Rules that must always hold
 1. A number that both teams have on court is never guessed. A code is accepted only if exactly one team could have made the play, and a later play never settles it.
@@ -14,6 +14,8 @@
 8. No time is lost or counted twice. Each team's lineups' minutes add up to the time that the marks cover, and its players' to five times that.
 9. Each possession counts for exactly one lineup of each team.
 10. In the box score, players' points add up to the team's score, and their +/- to five times its margin.
+11. A field goal with no number is never credited to anyone but the player who just got the ball.
+12. A field goal with no number is never taken for a free throw.
 
 ## Other rules
 - A code that can't be resolved is refused. The command stops there, and prints no account.
@@ -21,6 +23,8 @@
 - A foul that comes with a score, whether an and-one or one with `&`, belongs to that score's possession, and so do its free throws. A technical foul and its free throws belong to none, though their points count.
 - Nobody has the ball when a period begins. The first play has to fit just one team, or have a team letter.
 - A miss needs its rebound, a foul or a jump ball before the next shot or turnover, unless the period ends. A missed free throw needs one only if it's the last for a personal foul, or the first of a one-and-one.
+- A field goal with no number is by the player who got a rebound, a steal or a jump ball in the play just before it, in the same period. Only clock marks and lineup changes may come in between. As with any shot, the shooter can't have the assist, so `r11 +2a11` is refused.
+- With no such player, it's refused because a free throw is due, or else because a miss has no rebound, or else because the shooter's number is needed, whatever team letter, assist or block it has.
 - A personal foul with `x1`, or a personal or flagrant foul with `&`, is accepted only from a team that has just been scored on, with no free throw due. The score may be a field goal or a personal foul's last free throw, and clock marks, lineup changes and technical fouls may come in between. No other code takes `&`.
 - A foul with `&` is described like any other of its kind, and leaves the ball where that would. With no free throws, the team that scored has it again. A flagrant foul always gives some, so `&7ffx0` is refused.
 - With `x1`, a foul is the same play with or without `&`, and its explicit code has none. Only then is the scorer of a field goal taken to be the one fouled, unless the code names someone else.
@@ -38,4 +42,4 @@
 - A file is refused, at the second team's line, if both teams' names would print exactly alike. That's after a comment is cut off, spaces are made single and control characters are replaced. Capitals count as a difference, and so do characters that only look alike.
 - Jersey numbers are compared as written, so 0 and 00 are different players. A player's name is optional. Codes may be in either case.
 - In the points part, lineups are listed in the order that they first played, with their numbers in roster order. Five who are credited with no play aren't listed, as between two substitutions in a row, or if they were on court only for an earlier foul's free throws.
-- The box score lists those fives, and any others with time above zero. Most minutes come first, and ties go in the order that they were first credited with time or with a play that isn't a lineup change.
+- The box score lists those fives, and any others with time above zero. Most minutes come first, and ties go in the order that they were first credited with time or with a play that isn't a lineup change. Time is credited at the later mark, or at the period's end, and two equal marks credit nobody.
