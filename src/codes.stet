@@ -6,13 +6,12 @@ import ./teams { Jersey, Lineup, Side }
 
 pub type ShotValue = Int where 2 <= it <= 3
 pub type Outcome = made(assist: Jersey?) | missed(block: Jersey?)
-pub data Shot { shooter: Jersey, value: ShotValue, outcome: Outcome }
 pub data Turnover { by: Jersey?, steal: Jersey? }
 pub data Substitution { entering: Jersey, leaving: Jersey }
 
 // What one team did. Where the player who did it is optional, none means the team as a whole.
 pub type Action =
-  | shot(Shot)
+  | shot(shooter: Jersey, value: ShotValue, outcome: Outcome)
   | free_throw(shooter: Jersey?, is_made: Bool)
   | rebound(Jersey?)
   | turnover(Turnover)
@@ -99,12 +98,12 @@ fn Reader.shot(edit self, actor: Jersey?, is_made: Bool) -> Action {
   }
 
   if not is_made {
-    return :shot(Shot { shooter, value, outcome: :missed(@player_after("b", :opposing)) })
+    return :shot(shooter, value, :missed(@player_after("b", :opposing)))
   }
 
   assist = @player_after("a", :own)
   if assist == shooter { fail CodeError.same_player_twice }
-  :shot(Shot { shooter, value, outcome: :made(assist) })
+  :shot(shooter, value, :made(assist))
 }
 
 fn Reader.foul(edit self, actor: Jersey?, kind: FoulKind) -> Action {

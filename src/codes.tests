@@ -1,12 +1,10 @@
 test "the spec's three codes" {
-  expect parse("23m3")
-    == Code { side: none, action: :shot(Shot { shooter: "23", value: 3, outcome: :missed(none) }) }
+  expect parse("23m3") == Code { side: none, action: :shot("23", 3, :missed(none)) }
   expect parse("r11") == Code { side: none, action: :rebound("11") }
-  expect parse("11+2a4")
-    == Code { side: none, action: :shot(Shot { shooter: "11", value: 2, outcome: :made("4") }) }
+  expect parse("11+2a4") == Code { side: none, action: :shot("11", 2, :made("4")) }
 }
 
-expect parse("00m2b0").action == :shot(Shot { shooter: "00", value: 2, outcome: :missed("0") })
+expect parse("00m2b0").action == :shot("00", 2, :missed("0"))
 expect parse("4ts5").action == :turnover(Turnover { by: "4", steal: "5" })
 expect parse("t").action == :turnover(Turnover { by: none, steal: none })
 expect parse("rv") == Code { side: :visitors, action: :rebound(none) }
@@ -105,9 +103,8 @@ test "a code with one player is read as it was typed" {
   by = each(own_numbers)
   (side, letter) = each((none, ""), (some(Side.home), "h"), (some(Side.visitors), "v"))
   for value in [ShotValue(2), 3] {
-    made = Shot { shooter: by, value, outcome: :made(none) }
-    expect_code("{letter}{by}+{value}", side, :shot(made))
-    expect_code("{letter}{by}m{value}", side, :shot(Shot { ..made, outcome: :missed(none) }))
+    expect_code("{letter}{by}+{value}", side, :shot(by, value, :made(none)))
+    expect_code("{letter}{by}m{value}", side, :shot(by, value, :missed(none)))
   }
 
   for (player, written) in [(some(by), "{letter}{by}"), (none, "{letter}")] {
@@ -128,10 +125,8 @@ test "a code with two players is read as it was typed" {
   first = "{letters.first}{by}"
   (teammate, opponent) = ("{letters.teammate}{other}", "{letters.opponent}{other}")
   for value in [ShotValue(2), 3] {
-    assisted = Shot { shooter: by, value, outcome: :made(other) }
-    blocked = Shot { shooter: by, value, outcome: :missed(other) }
-    expect_code("{first}+{value}a{teammate}", letters.side, :shot(assisted))
-    expect_code("{first}m{value}b{opponent}", letters.side, :shot(blocked))
+    expect_code("{first}+{value}a{teammate}", letters.side, :shot(by, value, :made(other)))
+    expect_code("{first}m{value}b{opponent}", letters.side, :shot(by, value, :missed(other)))
   }
 
   expect_code("{first}ts{opponent}", letters.side, :turnover(Turnover { by, steal: other }))

@@ -4,9 +4,9 @@
 // So a code has just two readings. Each is tested against the state, and exactly one has to fit.
 part rules
 
-import ./codes { Action, Code, Shot, Substitution }
+import ./codes { Action, Code, Substitution }
 import ./fouls { Award, Foul, Trip }
-import ./plays { Event, FreeThrow, Play, Possession, Rebound }
+import ./plays { Event, FreeThrow, Play, Possession, Rebound, Shot }
 import ./teams { Both, Jersey, Lineup, Roster, Side, are_drawn_from, is_drawn_from }
 
 pub type Ball =
@@ -153,10 +153,7 @@ pub fn Court.play(edit self, code: Code) -> Play {
   }
 
   // The ball does settle a shot by a shared number.
-  claim if code is Code {
-    side: none,
-    action: :shot(Shot { shooter, outcome: :made(none) | :missed(none), .. }),
-  } {
+  claim if code is Code { side: none, action: :shot(shooter, _, :made(none) | :missed(none)) } {
     every side: Side {
       if before.has_ball(side)
           and before.trips.is_empty()
@@ -317,7 +314,7 @@ fn Court.objection(self, side: Side, action: Action) -> Objection? {
 
 fn Court.player_objection(self, side: Side, action: Action) -> Objection? {
   match action {
-    :shot(shot) => @absence(side, shot.shooter) else match shot.outcome {
+    :shot(shooter, _, outcome) => @absence(side, shooter) else match outcome {
       :made(assist) => @absence(side, assist)
       :missed(block) => @absence(side.other(), block)
     }
@@ -346,7 +343,7 @@ fn Court.absence(self, side: Side, player: Jersey?) -> Objection? {
 
 fn Court.timing_objection(self, side: Side, action: Action) -> Objection? {
   match action {
-    :shot(_) | :turnover(_) => @stoppage() else @ball.objection_to_using(side)
+    :shot(_, _, _) | :turnover(_) => @stoppage() else @ball.objection_to_using(side)
     :free_throw(shooter, _) => @free_throw_objection(side, shooter)
     :rebound(_) => @stoppage() else if @ball is :loose(_) { none } else { :nothing_to_rebound }
     :foul(foul) if foul.kind == :technical => none
@@ -422,7 +419,7 @@ fn Ball.holder(self) -> Side? {
 fn Court.expand(self, side: Side, action: Action) -> Play {
   var lineups = @lineups
   event: Event = match action {
-    :shot(shot) => :shot(shot)
+    :shot(shooter, value, outcome) => :shot(Shot { shooter, value, outcome })
     :free_throw(named, is_made) => {
       trip = @trips.first() else panic("a free throw is due")
       shooter = named else @expected_shooter(trip) else panic("the shooter is known")

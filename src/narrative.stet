@@ -1,10 +1,10 @@
 // The play-by-play, in words.
 import unicode
-import ./codes { Shot, Turnover }
+import ./codes { Turnover }
 import ./fouls { Foul }
 import ./game { Game, plays_among, plays_in }
 import ./marks { clock_text }
-import ./plays { FreeThrow, Play, Possession, Rebound }
+import ./plays { FreeThrow, Play, Possession, Rebound, Shot }
 import ./points { score_of, worth }
 import ./teams { Both, Jersey, Roster }
 

@@ -1,7 +1,9 @@
 // A play with everything that the analyst left out filled in, and its explicit code.
-import ./codes { Action, Shot, Substitution, Turnover }
+import ./codes { Action, Outcome, ShotValue, Substitution, Turnover }
 import ./fouls { Award, Foul, FoulKind }
 import ./teams { Both, Jersey, Lineup, Roster, Side, are_drawn_from }
+
+pub data Shot { shooter: Jersey, value: ShotValue, outcome: Outcome }
 
 // `number` counts from 1 among the free throws for one foul.
 pub data FreeThrow { shooter: Jersey, is_made: Bool, number: Int, kind: FoulKind, award: Award }
@@ -22,7 +24,7 @@ pub type Event =
 // except with x1.
 pub spec fn Event.is_as_typed(self, typed: Action) -> Bool {
   match typed {
-    :shot(shot) => self == :shot(shot)
+    :shot(shooter, value, outcome) => self == :shot(Shot { shooter, value, outcome })
     :free_throw(named, is_made) => self is :free_throw(attempt)
       and attempt.is_made == is_made
       and (named is none or named == attempt.shooter)
@@ -43,7 +45,7 @@ pub spec fn Event.is_as_typed(self, typed: Action) -> Bool {
 // The code's action with every player filled in, as `Play.explicit_code` writes it.
 pub spec fn Event.spelled_out(self) -> Action {
   match self {
-    :shot(shot) => :shot(shot)
+    :shot(shot) => :shot(shot.shooter, shot.value, shot.outcome)
     :free_throw(attempt) => :free_throw(attempt.shooter, attempt.is_made)
     :rebound(rebound) => :rebound(rebound.by)
     :turnover(turnover) => :turnover(turnover)

@@ -15,9 +15,9 @@ spec fn Court.could_make(self, side: Side, action: Action) -> Bool {
   opposing = @lineups.of(side.other())
   is_live = @trips.is_empty()
   match action {
-    :shot(Shot { shooter, outcome: :made(assist), .. }) =>
+    :shot(shooter, _, :made(assist)) =>
       is_live and @may_attack(side) and is_in(own, shooter) and is_in(own, assist)
-    :shot(Shot { shooter, outcome: :missed(block), .. }) =>
+    :shot(shooter, _, :missed(block)) =>
       is_live and @may_attack(side) and is_in(own, shooter) and is_in(opposing, block)
     :turnover(turnover) =>
       is_live and @may_attack(side) and is_in(own, turnover.by) and is_in(opposing, turnover.steal)
@@ -114,7 +114,7 @@ spec fn Court.is_toss_up(self, action: Action) -> Bool {
     :foul(foul) => @is_on_both_sides(foul.by)
       and @is_on_both_sides(foul.on)
       and (nobody_has_ball or (foul.kind is :flagrant | :technical and not foul.has_ampersand))
-    :shot(Shot { shooter, outcome: :made(other) | :missed(other), .. }) =>
+    :shot(shooter, _, :made(other) | :missed(other)) =>
       nobody_has_ball and @is_on_both_sides(shooter) and @is_on_both_sides(other)
     :turnover(turnover) =>
       nobody_has_ball and @is_on_both_sides(turnover.by) and @is_on_both_sides(turnover.steal)

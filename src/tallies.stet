@@ -1,6 +1,5 @@
 // Counts one team's shots, rebounds, assists, steals, blocks, turnovers and fouls, by player.
-import ./codes { Shot }
-import ./plays { Play }
+import ./plays { Play, Shot }
 import ./teams { Jersey, Side }
 
 pub type Stat =
