@@ -9,9 +9,10 @@ pub type Outcome = made(assist: Jersey?) | missed(block: Jersey?)
 pub data Turnover { by: Jersey?, steal: Jersey? }
 pub data Substitution { entering: Jersey, leaving: Jersey }
 
-// What one team did. Where the player who did it is optional, none means the team as a whole.
+// What one team did. A shooter who's left out is inferred. Wherever else the player who did it is
+// optional, none means the team as a whole.
 pub type Action =
-  | shot(shooter: Jersey, value: ShotValue, outcome: Outcome)
+  | shot(shooter: Jersey?, value: ShotValue, outcome: Outcome)
   | free_throw(shooter: Jersey?, is_made: Bool)
   | rebound(Jersey?)
   | turnover(Turnover)
@@ -90,20 +91,20 @@ fn Reader.shot(edit self, actor: Jersey?, is_made: Bool) -> Action {
   number = @scanner.eat_while(digits)
   if number == "1" or (number.is_empty() and actor is none) { return :free_throw(actor, is_made) }
 
-  shooter = actor else fail CodeError.unknown
   value: ShotValue = match number {
     "2" => 2
     "3" => 3
+    _ if actor is none => fail CodeError.unknown
     else => fail CodeError.bad_shot_value
   }
 
   if not is_made {
-    return :shot(shooter, value, :missed(@player_after("b", :opposing)))
+    return :shot(actor, value, :missed(@player_after("b", :opposing)))
   }
 
   assist = @player_after("a", :own)
-  if assist == shooter { fail CodeError.same_player_twice }
-  :shot(shooter, value, :made(assist))
+  if assist is not none and assist == actor { fail CodeError.same_player_twice }
+  :shot(actor, value, :made(assist))
 }
 
 fn Reader.foul(edit self, actor: Jersey?, kind: FoulKind) -> Action {

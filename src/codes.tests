@@ -16,9 +16,15 @@ test "a letter on any of a code's players gives the team that acted" {
 }
 
 test "a code with a part missing or left over is refused" {
-  expect parse(
-    each("", "23", "+2", "23+2a", "23+2ah", "23m2a4", "23+2b4", "r11x", "é")
-  ) fails :unknown
+  expect parse(each("", "23", "23+2a", "23+2ah", "23m2a4", "23+2b4", "r11x", "é")) fails :unknown
+}
+
+test "a field goal with no number can't have a part missing or left over either" {
+  for word in "+0 +4 m23 +02 +12 +21 +2a +2ah m2b m2a4 +2b4 +a4 +1a4 mb5".words() {
+    expect parse(word) fails :unknown
+  }
+
+  expect parse(each("h+2av4", "hm2bh4")) fails :letters_disagree
 }
 
 test "a shot needs its value" {
@@ -67,7 +73,7 @@ test "a take foul gives one free throw, and no other award" {
 }
 
 test "& goes only in front of a personal or flagrant foul, whose awards it doesn't change" {
-  for code in "5of 5kf 5kf23x1 5tf vtf 1+2 1m3 + 1m1 r1 1t jh 3/1 h=1,2,3,4,5".words() {
+  for code in "5of 5kf 5kf23x1 5tf vtf 1+2 1m3 +2 m3 + 1m1 r1 1t jh 3/1 h=1,2,3,4,5".words() {
     expect parse("&{code}") fails :bad_ampersand
   }
 
@@ -102,12 +108,14 @@ fn expect_code(word: Str, side: Side?, action: Action) {
 test "a code with one player is read as it was typed" {
   by = each(own_numbers)
   (side, letter) = each((none, ""), (some(Side.home), "h"), (some(Side.visitors), "v"))
-  for value in [ShotValue(2), 3] {
-    expect_code("{letter}{by}+{value}", side, :shot(by, value, :made(none)))
-    expect_code("{letter}{by}m{value}", side, :shot(by, value, :missed(none)))
-  }
-
+  expect_code("{letter}+", side, :free_throw(none, true))
+  expect_code("{letter}m", side, :free_throw(none, false))
   for (player, written) in [(some(by), "{letter}{by}"), (none, "{letter}")] {
+    for value in [ShotValue(2), 3] {
+      expect_code("{written}+{value}", side, :shot(player, value, :made(none)))
+      expect_code("{written}m{value}", side, :shot(player, value, :missed(none)))
+    }
+
     expect_code("{written}+1", side, :free_throw(player, true))
     expect_code("{written}m1", side, :free_throw(player, false))
     expect_code("r{written}", side, :rebound(player))
@@ -124,9 +132,15 @@ test "a code with two players is read as it was typed" {
   (by, other, letters) = (each(own_numbers), each(other_numbers), each(letterings))
   first = "{letters.first}{by}"
   (teammate, opponent) = ("{letters.teammate}{other}", "{letters.opponent}{other}")
-  for value in [ShotValue(2), 3] {
-    expect_code("{first}+{value}a{teammate}", letters.side, :shot(by, value, :made(other)))
-    expect_code("{first}m{value}b{opponent}", letters.side, :shot(by, value, :missed(other)))
+  for (player, written) in [(some(by), "{first}"), (none, "{letters.first}")] {
+    for value in [ShotValue(2), 3] {
+      expect_code("{written}+{value}a{teammate}", letters.side, :shot(player, value, :made(other)))
+      expect_code(
+        "{written}m{value}b{opponent}",
+        letters.side,
+        :shot(player, value, :missed(other)),
+      )
+    }
   }
 
   expect_code("{first}ts{opponent}", letters.side, :turnover(Turnover { by, steal: other }))

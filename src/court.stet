@@ -4,10 +4,10 @@
 // So a code has just two readings. Each is tested against the state, and exactly one has to fit.
 part rules
 
-import ./codes { Action, Code, Substitution }
+import ./codes { Action, Code, Outcome, Substitution }
 import ./fouls { Award, Foul, Trip }
 import ./plays { Event, FreeThrow, Play, Possession, Rebound, Shot }
-import ./teams { Both, Jersey, Lineup, Roster, Side, are_drawn_from, is_drawn_from }
+import ./teams { Both, Jersey, Lineup, Player, Roster, Side, are_drawn_from, is_drawn_from }
 
 pub type Ball =
   | unclaimed  // nobody has had it yet in this period
@@ -19,7 +19,8 @@ pub type Court {
   pub readonly rosters: Both<Roster>,
   pub readonly lineups: Both<Lineup>,
   ball: Ball = :unclaimed,
-  trips: List<Trip> = [],  // the free throws that are due, in the order that they'll be taken
+  ball_winner: Player? = none,  // who got the ball in the latest play, lineup changes aside
+  trips: List<Trip> = [],       // the free throws that are due, in the order that they'll be taken
   possession_count: Int = 0,
   offense: Side? = none,  // whose the latest possession was, or none if this period hasn't had one
 }
@@ -29,6 +30,9 @@ pub type Court {
 
   // While a miss is loose, or just after a basket, the possession is still the shooting team's.
   claim if @ball is :loose(shot_by) | :scored(shot_by, _) { @offense == shot_by }
+
+  // A player who has just got the ball has it for their team, and no free throw is due.
+  claim if @ball_winner is some(winner) { @ball == :held(winner.side) and @trips.is_empty() }
 
   // A foul's free throws are never left waiting once they've all been taken.
   claim every trip in @trips { 0 <= trip.taken < most_free_throws(trip.award) }
@@ -67,13 +71,14 @@ pub fn Court.start_period(edit self) {
 
   // Nobody has the ball when a period begins, and nothing else about the game changes.
   claim if succeeds {
-    identical(self, Court { ..old self, ball: :unclaimed, offense: none })
+    identical(self, Court { ..old self, ball: :unclaimed, ball_winner: none, offense: none })
   } else {
     identical(self, old self)
   }
 
   if @trips.first() is some(trip) { fail Refusal.impossible(:free_throw_due(trip.side)) }
   @ball = :unclaimed
+  @ball_winner = none
   @offense = none
 }
 
@@ -90,6 +95,9 @@ pub type Objection =
   | no_free_throw_due
   | wrong_shooter(Side, expected: Jersey)
   | unknown_shooter
+  | no_ball_winner
+  | ball_winner_left(Player)
+  | own_assist
   | no_basket_for_one_shot
   | no_score_for_ampersand
 
@@ -153,7 +161,8 @@ pub fn Court.play(edit self, code: Code) -> Play {
   }
 
   // The ball does settle a shot by a shared number.
-  claim if code is Code { side: none, action: :shot(shooter, _, :made(none) | :missed(none)) } {
+  claim if code
+      is Code { side: none, action: :shot(some(shooter), _, :made(none) | :missed(none)) } {
     every side: Side {
       if before.has_ball(side)
           and before.trips.is_empty()
@@ -289,7 +298,8 @@ pub fn Court.play(edit self, code: Code) -> Play {
 }
 
 fn Court.acting_side(self, code: Code) -> Side {
-  if code.side is some(side) {
+  implied = if code.action is :shot(none, _, _) { @ball_winner?.side } else { none }
+  if (code.side else implied) is some(side) {
     if @objection(side, code.action) is some(objection) { fail Refusal.impossible(objection) }
     return side
   }
@@ -309,7 +319,22 @@ fn Court.acting_side(self, code: Code) -> Side {
 fn Court.objection(self, side: Side, action: Action) -> Objection? {
   claim (result is none) == @could_make(side, action)
 
+  if action is :shot(none, _, outcome) {
+    return @unnamed_shot_objection(side, outcome) else @player_objection(side, action)
+  }
+
   @player_objection(side, action) else @timing_objection(side, action)
+}
+
+// A field goal with no number can only be by the player who just got the ball.
+fn Court.unnamed_shot_objection(self, side: Side, outcome: Outcome) -> Objection? {
+  winner = @ball_winner else {
+    return @stoppage() else if @ball is :loose(_) { :rebound_due } else { :no_ball_winner }
+  }
+
+  if winner.side != side { return :has_ball(winner.side) }
+  if not @lineups.of(side).has(winner.jersey) { return :ball_winner_left(winner) }
+  if outcome == :made(winner.jersey) { :own_assist } else { none }
 }
 
 fn Court.player_objection(self, side: Side, action: Action) -> Objection? {
@@ -419,7 +444,10 @@ fn Ball.holder(self) -> Side? {
 fn Court.expand(self, side: Side, action: Action) -> Play {
   var lineups = @lineups
   event: Event = match action {
-    :shot(shooter, value, outcome) => :shot(Shot { shooter, value, outcome })
+    :shot(named, value, outcome) => {
+      shooter = named else @ball_winner?.jersey else panic("a player has just got the ball")
+      :shot(Shot { shooter, value, outcome })
+    }
     :free_throw(named, is_made) => {
       trip = @trips.first() else panic("a free throw is due")
       shooter = named else @expected_shooter(trip) else panic("the shooter is known")
@@ -487,6 +515,8 @@ fn Court.apply(edit self, play: Play) {
     @possession_count = possession.number
     @offense = possession.side
   }
+
+  if play.event is not :substitution(_) | :new_lineup(_) { @ball_winner = play.ball_winner() }
 
   side = play.side
   match play.event {

@@ -283,3 +283,22 @@ test "every kind of play that either team could have made needs its letter" {
     )
   ) fails Refusal.fits_both(_)
 }
+
+test "a field goal with no number is by the player who just got the ball" {
+  expect explicit("1m3 rh11 m2 rv11 +3") == "h1m3 rh11 h11m2 rv11 v11+3"
+  expect explicit("1ts23 +2a11 ts23 m3b11") == "h1tsv23 v23+2av11 htsv23 v23m3bh11"
+  expect explicit("jv23 vm2 j1 h+2") == "jv23 v23m2 jh1 h1+2"
+}
+
+test "a field goal with no number is a shot like any other" {
+  after = each("23+2", "23fx1 +", "&23f11x2 + m")
+  expect follow("1m2 r2 +2 {after}") == follow("1m2 r2 2+2 {after}")
+}
+
+test "lineup changes may come before a field goal with no number, if its shooter is on court" {
+  changes = each("3/1", "v4/11", "h=11,1,2,3,4", "3/11 11/3")
+  expect explicit("1m2 rh11 {changes} +2").ends_with(" h11+2")
+  expect explicit("1m2 rh11 {each("3/11", "h=23,1,2,3,4")} +2") fails Refusal.impossible(
+    :ball_winner_left(Player { side: :home, jersey: "11" })
+  )
+}

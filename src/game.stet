@@ -4,7 +4,7 @@ import ./court { Court, Objection, Refusal }
 import ./marks { Mark, TimeLeft }
 import ./plays { Play, Possession }
 import ./rosters { RosterReader }
-import ./teams { Both, Lineup, Roster, are_drawn_from }
+import ./teams { Both, Lineup, Player, Roster, are_drawn_from }
 
 pub data Period { entries: List<Entry> = [] }
 pub type Entry = play(Play) | clock(TimeLeft) | stint(Stint)
@@ -354,6 +354,10 @@ fn objection_message(objection: Objection, rosters: Both<Roster>) -> Text {
     :no_free_throw_due => "no free throw is due"
     :wrong_shooter(side, expected) => "{rosters.of(side).player_label(expected)} is at the line"
     :unknown_shooter => "the shooter's number is needed, as in 23+1"
+    :no_ball_winner => "the shooter's number is needed, as in 23+2"
+    :ball_winner_left(Player { side, jersey }) =>
+      "{jersey} isn't on court for {rosters.of(side).name}, so the shooter's number is needed"
+    :own_assist => codes.CodeError.same_player_twice.message
     :no_basket_for_one_shot => "a foul gives one free throw only just after the other team's basket"
     :no_score_for_ampersand => "a foul takes & only just after the other team's score"
   }

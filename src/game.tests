@@ -36,6 +36,35 @@ test reason_for {
   "qx"         => "this isn't a code"
 }
 
+test "a field goal with no number is refused unless a player has just got the ball" {
+  shot = each("+2", "m3", "h+3", "vm2", "+2a4", "m2b9")
+  for before in [
+    "", "jh", "j1 jh", "j1 m2 rh", "j1 m2 rv", "j1 t", "j1 1t", "j1 1of", "j1 5f", "j1 +2",
+    "j1 2+2", "j1 vtfx0", "j1 vtf 1+1", "j1 5kf1 +", "j1 5ff1 + m", "j1 5f1x2 + +", "j1 q2",
+    "j1 5f 3/2 @1:00",
+  ] {
+    expect reason_for("{before} {shot}") == "the shooter's number is needed, as in 23+2"
+  }
+
+  for before in ["j1 5f1x2", "j1 5f1x2 m", "j1 +2 5fx1", "j1 vtf", "j1 m2 vtf"] {
+    expect reason_for("{before} {shot}") == "a free throw is due for Hawks"
+  }
+
+  for before in ["j1 m2", "j1 m2b5", "j1 5f1x2 + m"] {
+    expect reason_for("{before} {shot}") == "the last miss has no rebound yet"
+  }
+}
+
+test "the rest of a field goal with no number has to fit its shooter" {
+  expect reason_for("jh23 {each("v+2", "+2av11", "m2bh11")}") == "the ball is with Hawks"
+  expect reason_for("jh23 +2a5") == "5 isn't on court for Hawks"
+  expect reason_for("jh23 m2b1") == "1 isn't on court for Owls"
+  expect reason_for("jh23 +2a23") == "it needs two different players"
+  expect reason_for("jh23 m2b23") == "no mistake"
+  expect reason_for("jh23 3/23 +2")
+    == "23 isn't on court for Hawks, so the shooter's number is needed"
+}
+
 test "periods come in order, and each starts with nobody holding the ball" {
   expect mistake_in("q2") == "line 17, code 1 (q2): the next period is q1"
   expect mistake_in("q1 q1") == "line 17, code 2 (q1): the next period is q2"

@@ -538,3 +538,115 @@ test "a game with a mistake has no box score" with scenarios {
       == CommandResult { exit_code: 1, stderr: "courtside: line 17, code 5 (r5): {reason}\n" }
   })
 }
+
+test "a put-back and a breakaway need no number" with scenarios {
+  expected = """
+    Hawks (home) against Owls
+
+    Period 1
+    Possession  Clock  Score  Team   Play
+    1 Hawks     10:00         Hawks  Novak #32 gets the jump ball
+                              Hawks  Okafor #23 misses a three
+                              Hawks  Reyes #11 gets the offensive rebound
+                              Hawks  Reyes #11 misses a two
+                              Hawks  Reyes #11 gets the offensive rebound
+                       2-0    Hawks  Reyes #11 makes a two
+    2 Owls      9:31          Owls   Tanaka #7 turns the ball over, stolen by Diaz #4
+    3 Hawks            4-0    Hawks  Diaz #4 makes a two
+
+    """
+  expect_account("plays", "@10:00 j32 23m3 r11 m2 r11 +2 @9:31 7ts4 +2", expected)
+}
+
+test "the explicit codes name the shooter of a field goal with no number" with scenarios {
+  expected = two_fives + """
+    q1
+    jh32 h32m3 rv5  # possession 1, Hawks
+    v5m2bh5 rh23  # possession 2, Owls
+    h23+2ah4  # possession 3, Hawks
+    v10tsh5  # possession 4, Owls
+    h5+3ah11  # possession 5, Hawks
+
+    """
+  expect_account("codes", "j32 m3 rv5 m2b5 rh23 h+2a4 10ts5 +3a11", expected)
+}
+
+test "a foul may come with a basket that has no number" with scenarios {
+  expected = """
+    Hawks (home) against Owls
+
+    Period 1
+    Possession  Clock  Score  Team   Play
+    1 Hawks                   Hawks  Novak #32 gets the jump ball
+                              Hawks  Diaz #4 misses a two
+                              Hawks  Novak #32 gets the offensive rebound
+                       2-0    Hawks  Novak #32 makes a two
+                              Owls   Petit #44 commits a foul on Novak #32, for 1 free throw
+                              Hawks  Novak #32 misses free throw 1 of 1
+                              Hawks  Reyes #11 gets the offensive rebound
+                       4-0    Hawks  Reyes #11 makes a two
+                              Owls   Tanaka #7 commits a foul on Diaz #4, for 2 free throws
+                       5-0    Hawks  Diaz #4 makes free throw 1 of 2
+                              Hawks  Diaz #4 misses free throw 2 of 2
+                              Owls   Moss #10 gets the defensive rebound
+    2 Owls                    Owls   Moss #10 misses a three
+
+    """
+  expect_account("plays", "j32 4m2 r32 +2 44fx1 m r11 +2 &7f4x2 +1 m1 r10 M3", expected)
+}
+
+test "a put-back counts for the five on court after late marks and substitutions" with scenarios {
+  expected = """
+    Hawks: 3 points in 1 possession
+
+    Player       Min  Pts   FG   3P   FT  OR  DR  Ast  Stl  Blk  TO  PF  TF  +/-
+    Okafor #23  1:00    0  0-0  0-0  0-0   0   0    0    0    0   0   0   0   +1
+    Reyes #11   1:00    2  1-1  0-0  0-0   1   0    0    0    0   0   0   0   +1
+    Diaz #4     0:20    1  0-0  0-0  1-2   0   0    0    0    0   0   0   0   +1
+    Lin #5      1:00    0  0-0  0-0  0-0   0   0    0    0    0   0   0   0   +1
+    Novak #32   1:00    0  0-0  0-0  0-0   0   0    0    0    0   0   0   0   +1
+    Shaw #12    0:40    0  0-0  0-0  0-0   0   0    0    0    0   0   0   0    0
+    Team           -    -    -    -    -   0   0    -    -    -   0   -   0    -
+    Total       5:00    3  1-1  0-0  1-2   1   0    0    0    0   0   0   0   +1
+
+    Lineup          Min  Off  Def  Scored  Allowed   ORtg   DRtg     Net
+    23 11 5 32 12  0:40    1    1       2        2  200.0  200.0     0.0
+    23 11 4 5 32   0:20    0    0       1        0      -      -       -
+    Total          1:00    1    1       3        2  300.0  200.0  +100.0
+
+    Owls: 2 points in 1 possession
+
+    Player      Min  Pts   FG   3P   FT  OR  DR  Ast  Stl  Blk  TO  PF  TF  +/-
+    Berg #23   1:00    0  0-0  0-0  0-0   0   0    0    0    0   0   0   0   -1
+    Cole #5    1:00    0  0-0  0-0  0-0   0   0    0    0    0   0   0   0   -1
+    Tanaka #7  0:20    0  0-0  0-0  0-0   0   0    0    0    0   0   1   0   -1
+    Moss #10   1:00    0  0-1  0-1  0-0   0   0    0    0    0   0   0   0   -1
+    Petit #44  1:00    0  0-0  0-0  0-0   0   0    0    0    0   0   0   0   -1
+    Kim #8     0:40    2  1-1  0-0  0-0   1   0    0    0    0   0   0   0    0
+    Team          -    -    -    -    -   0   0    -    -    -   0   -   0    -
+    Total      5:00    2  1-2  0-1  0-0   1   0    0    0    0   0   1   0   -1
+
+    Lineup         Min  Off  Def  Scored  Allowed   ORtg   DRtg     Net
+    23 5 10 44 8  0:40    1    1       2        2  200.0  200.0     0.0
+    23 5 7 10 44  0:20    0    0       0        1      -      -       -
+    Total         1:00    1    1       2        3  200.0  300.0  -100.0
+
+    """
+  expect_account(
+    "box",
+    "@10:00 j32 7f4x2 + m r11 @9:40 12/4 8/7 +2 @9:20 10m3 r8 +2 @9:00",
+    expected,
+  )
+}
+
+test "a shot needs its number after a team rebound, a technical or a new period" with scenarios {
+  reason = "the shooter's number is needed, as in 23+2"
+  (codes, place) =
+    each(("rh +2", "code 5 (+2)"), ("r11 vtf 4+1 +2", "code 7 (+2)"), ("r11 q2 m2", "code 6 (m2)"))
+  expect_refusal("{two_fives}q1 j32 23m3 {codes}\n", "line 17, {place}: {reason}")
+}
+
+test "a field goal with no number isn't taken for a free throw that's due" with scenarios {
+  reason = "a free throw is due for Hawks"
+  expect_refusal("{two_fives}q1 j32 23m3 r11 7f11x2 +2\n", "line 17, code 6 (+2): {reason}")
+}

@@ -1,7 +1,7 @@
 // A play with everything that the analyst left out filled in, and its explicit code.
 import ./codes { Action, Outcome, ShotValue, Substitution, Turnover }
 import ./fouls { Award, Foul, FoulKind }
-import ./teams { Both, Jersey, Lineup, Roster, Side, are_drawn_from }
+import ./teams { Both, Jersey, Lineup, Player, Roster, Side, are_drawn_from }
 
 pub data Shot { shooter: Jersey, value: ShotValue, outcome: Outcome }
 
@@ -19,12 +19,13 @@ pub type Event =
   | substitution(Substitution)
   | new_lineup(Lineup)
 
-// The same kind of play, with the same players, value, outcome and award. Only a free throw's
-// shooter and a fouled player may be filled in, and only if the code left them out. An & is kept,
-// except with x1.
+// The same kind of play, with the same players, value, outcome and award. Only a shooter and a
+// fouled player may be filled in, and only if the code left them out. An & is kept, except with x1.
 pub spec fn Event.is_as_typed(self, typed: Action) -> Bool {
   match typed {
-    :shot(shooter, value, outcome) => self == :shot(Shot { shooter, value, outcome })
+    :shot(named, value, outcome) => self is :shot(shot)
+      and (shot.value, shot.outcome) == (value, outcome)
+      and (named is none or named == shot.shooter)
     :free_throw(named, is_made) => self is :free_throw(attempt)
       and attempt.is_made == is_made
       and (named is none or named == attempt.shooter)
@@ -84,6 +85,15 @@ pub fn Play.basket(self) -> Basket? {
   match @event {
     :shot(Shot { shooter, value, outcome: :made(_) }) => Basket { scorer: shooter, points: value }
     :free_throw(FreeThrow { shooter, is_made: true, .. }) => Basket { scorer: shooter, points: 1 }
+    else => none
+  }
+}
+
+// Returns the player who got the ball by this play, if it names one.
+pub fn Play.ball_winner(self) -> Player? {
+  match @event {
+    :rebound(Rebound { by, .. }) | :jump_ball(by) => Player { side: @side, jersey: try by }
+    :turnover(turnover) => Player { side: @side.other(), jersey: try turnover.steal }
     else => none
   }
 }

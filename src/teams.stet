@@ -32,6 +32,8 @@ pub proof fn each_side_has_its_own(both: Both<Int>) {
 // A jersey number is kept as its digits, because 0 and 00 are different players.
 pub type Jersey = Text
 
+pub data Player { side: Side, jersey: Jersey }
+
 pub fn is_jersey(text: Str) -> Bool { not text.is_empty() and text.bytes.all(c => c.is_digit()) }
 
 // The numbers are sorted, so that the same five are equal in whatever order they came on.
