@@ -147,7 +147,7 @@ test "a period can't end with a free throw due" {
 const code_shapes = """
   N+2 N+3aN Nm3 Nm2bN rN rT Nt NtsN t tsN jN jT N/N N/N T=23,11,4,30,N T=23,11,N,N,4 + m N+1 Nm1
   Nf NfN Nfx1 NfNx1 Nfx2 NfNx3 NfNx1+1 Nof NofN Nff NffN Nffx1 NffNx3 Ntf Ttfx0 Ttfx2
-  &Nf &NfN &Nfx1 &NfNx2 &Nfx1+1 &Nff &Nffx1 &NffNx3 Nkf NkfN NkfNx1
+  &Nf &NfN &Nfx1 &NfNx2 &Nfx1+1 &Nff &Nffx1 &NffNx3 Nkf NkfN NkfNx1 +2 +3aN m3 m2bN T+2
   """
 
 fn random_code(edit rng: random.Rng) -> Text {

@@ -35,6 +35,7 @@ type Simulation {
   rng: random.Rng,
   on_court: List<List<Text>>,
   offense: Int = 0,
+  just_got_ball: Text? = none,
   typed: List<Text> = [],  // what the analyst writes
   spelled_out: List<Text> = [],
   possessions: List<Int> = [],  // the team that had each one
@@ -107,6 +108,7 @@ fn Simulation.write_play(
   in_possession: Bool = true,
 ) {
   @write(team, typed, spelled_out, in_possession)
+  @just_got_ball = none
   for side, five in @fives() {
     @used_fives[side].push_unique(five)
     @timed_or_used_fives[side].push_unique(five)
@@ -197,6 +199,7 @@ fn Simulation.jump_ball(edit self, team: Int) -> Bool {
   } else {
     number = @anyone(team)
     @write_play(team, "j{@letter_if_shared(team, number)}{number}", "j{letter}{number}")
+    @just_got_ball = number
   }
 
   team == @offense
@@ -219,6 +222,7 @@ fn Simulation.rebound(edit self) -> Bool {
     return @jump_ball(team)
   } else {
     @write_play(team, "r{@letter_if_shared(team, number)}{number}", "r{letter}{number}")
+    @just_got_ball = number
     @rebounds.push(("{letter}{number}", team == @offense))
   }
 
@@ -296,7 +300,12 @@ fn Simulation.foul_with_basket(edit self) -> Bool {
 fn Simulation.attack(edit self) -> Bool {
   offense = @offense
   defense = 1 - offense
-  player = @anyone(offense)
+  var player = @anyone(offense)
+  if @one_in(2) and @just_got_ball is some(number) and @on_court[offense].has(number) {
+    player = number
+  }
+
+  shooter = if player == @just_got_ball { "" } else { player }
   defender = @anyone(defense)
   (own, opposing) = (letters[offense], letters[defense])
   value = 2 + @rng.below(2)
@@ -309,20 +318,21 @@ fn Simulation.attack(edit self) -> Bool {
         ("a{passer}", "a{own}{passer}")
       }
 
-      @write_play(offense, "{player}+{value}{typed_assist}", "{own}{player}+{value}{assist}")
+      @write_play(offense, "{shooter}+{value}{typed_assist}", "{own}{player}+{value}{assist}")
       @score(Score { team: offense, scorer: player, points: value, fives: @fives() })
       if @one_in(4) { @and_one(player) } else { @one_in(3) and @foul_with_basket() }
     }
     3..=4 => {
-      @write_play(offense, "{player}m{value}", "{own}{player}m{value}")
+      @write_play(offense, "{shooter}m{value}", "{own}{player}m{value}")
       @rebound()
     }
     5 => {
-      @write_play(offense, "{player}m2b{defender}", "{own}{player}m2b{opposing}{defender}")
+      @write_play(offense, "{shooter}m2b{defender}", "{own}{player}m2b{opposing}{defender}")
       @rebound()
     }
     6 => {
       @write_play(offense, "{player}ts{defender}", "{own}{player}ts{opposing}{defender}")
+      @just_got_ball = defender
       false
     }
     7 => {

@@ -12,6 +12,9 @@ grep -qx 'Owls: 30,000 points in 30,000 possessions' account
 # The explicit codes give the same account.
 "$PROGRAM" game --only codes | "$PROGRAM" | cmp - account
 
+# So does leaving out the number of each put-back.
+sed 's/ 11+2a4 / +2a4 /' game | "$PROGRAM" | cmp - account
+
 # The box score of 20,000 periods, each of the greatest length that a mark allows.
 printf '%s\n' 'home Hawks' 23 11 4 1 2 3 'visitors Owls' 23 5 6 7 8 > game
 awk 'BEGIN { for (i = 1; i <= 20000; i++) print "q" i, "@999:59.9 11+2 @0:00.3 3/1 5+3 @0:00 1/3" }' >> game
