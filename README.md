@@ -116,11 +116,12 @@ The columns are only as good as the codes:
 - **A rating over a few possessions says little.** A possession is never split, so one five can have its points while the next has the possession. Technical free throws add points with no possession at all.
 
 ## What's proved
-The proofs begin once a word has been read as a code, and end at the cells of the printed tables. They hold the program to src/rules.stet, which states the rules of play apart from the code that applies them. Reading a code or a mark and making its play can't panic, short of 2^63 possessions. That the rest doesn't is only tested.
+Most of the proofs begin once a word has been read as a code, and end at the cells of the printed tables. They hold the program to src/rules.stet, which states the rules of play apart from the code that applies them. Reading a code or a mark and making its play can't panic, short of 2^63 possessions. That the rest doesn't is only tested.
 
 For any code, in any state of play:
 - **Whose play it is.** The code is accepted exactly when those rules allow it for one team and not the other, and a team letter is never overruled. Apart from that, a code with no letter is refused whenever neither its numbers nor the ball tell the teams apart. That covers rebounds, jump balls, fouls over a loose ball, flagrant fouls with no `&`, technical fouls, substitutions, new lineups and a period's first play.
-- **It's the play that was typed:** the same kind, players, value and award, made or missed. The only players filled in are a free throw's shooter, and the scorer as the one fouled on an and-one. An `&` is kept, except with `x1`. Spelling out the team and those players would give the same play.
+- **It's the play that was typed:** the same kind, players, value and award, made or missed. The only players filled in are a shooter who was left out, and the scorer as the one fouled on an and-one. An `&` is kept, except with `x1`. Spelling out the team and those players would give the same play.
+- **A field goal with no number** is never credited to anyone but the player who got the rebound, the steal or the jump ball in that period's latest play, lineup changes aside. That player is on court, and doesn't have the assist. It's never read as a free throw, with or without a team letter, and it's refused while one is due.
 - **Fouls around a score.** A foul with `&` is accepted only just after a score. It's charged to the team that was scored on, it's in that score's possession, and it gives the ball back to the team that scored. A take foul is never charged to the team with the ball, even just after a basket.
 - **Who is on court.** Every player who shoots, assists, blocks, rebounds, steals, fouls, is fouled, loses the ball or gets a jump ball is on court for the right team. A lineup is always five different numbers from the roster, starting with the first five. Only a substitution or a new lineup changes it, and just as the code says.
 - **Who has the ball.** Nobody shoots or turns the ball over while the other team has it, or while a miss has no rebound. A basket, a turnover or a foul gives it to the other team, a rebound or a jump ball to the team that got it, and a technical foul leaves it alone. The last free throw for a personal foul counts as a basket or a miss, and after a flagrant foul's or a take foul's the shooters keep the ball. Nobody has it when a period begins.
@@ -144,7 +145,7 @@ For the box score:
 A foul can only give a number of free throws that its kind allows, and only a personal or flagrant foul can have an `&`.
 
 ## What's only tested
-- Reading a word as a code, and reading the rosters and the marks, including that the teams' names differ, that periods come in order, and that the clock is under 1000 minutes and runs down.
+- The rest of reading a word as a code, and reading the rosters and the marks, including that the teams' names differ, that periods come in order, and that the clock is under 1000 minutes and runs down.
 - The rest of what's printed: descriptions, names and labels, the possession and clock columns, the points part's +/-, each team's heading with its count of possessions, the tables' layout and the reasons for refusals. So is which lineups are listed when they have no points, and in what order.
 - The box score's columns from FG to TF, its Team row, and Net.
 - That the explicit codes, as text, read back as the same game.
@@ -152,5 +153,5 @@ A foul can only give a number of free throws that its kind allows, and only a pe
 Besides examples, the tests:
 - end a game's lines with every kind of line break, with and without comments.
 - spell each kind of code, with and without team letters.
-- play out random games whose truth is known, write them in the shortest codes, and compare the explicit codes, possessions, clock, running score, points and every cell of the box score. These have overtimes, held balls, fouls that come with a basket, take fouls, shared technical free throws, technical fouls while a free throw is due or a miss is loose, and shooters who leave the court.
+- play out random games whose truth is known, write them in the shortest codes, and compare the explicit codes, possessions, clock, running score, points and every cell of the box score. These have overtimes, held balls, field goals with no number, fouls that come with a basket, take fouls, shared technical free throws, technical fouls while a free throw is due or a miss is loose, and shooters who leave the court.
 - build games from whichever random codes are accepted, and read their explicit codes back in.

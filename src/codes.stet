@@ -41,12 +41,19 @@ pub fn parse(word: Str) -> Code {
   // A mark is never taken for a play.
   claim if begins_like_a_mark(word) { fails }
 
+  // Nor is a field goal with no number taken for a free throw.
+  claim if succeeds and begins_like_an_unnamed_shot(word) { result.action is :shot(none, _, _) }
+
   lowered = word.lower_ascii()
   var reader = Reader { scanner: scan.new(lowered), side: none }
   has_ampersand = reader.scanner.eat("&")
   action = reader.action()
   if not reader.scanner.is_at_end() { fail CodeError.unknown }
   Code { side: reader.side, action: if has_ampersand { with_ampersand(action) } else { action } }
+}
+
+spec fn begins_like_an_unnamed_shot(word: [u8]) -> Bool {
+  word is ['+' | 'm' | 'M', '2' | '3', ..] | ['h' | 'H' | 'v' | 'V', '+' | 'm' | 'M', '2' | '3', ..]
 }
 
 fn with_ampersand(action: Action) -> Action {

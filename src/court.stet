@@ -19,8 +19,9 @@ pub type Court {
   pub readonly rosters: Both<Roster>,
   pub readonly lineups: Both<Lineup>,
   ball: Ball = :unclaimed,
-  ball_winner: Player? = none,  // who got the ball in the latest play, lineup changes aside
-  trips: List<Trip> = [],       // the free throws that are due, in the order that they'll be taken
+  // who got the ball in the latest play, lineup changes aside
+  pub readonly ball_winner: Player? = none,
+  trips: List<Trip> = [],  // the free throws that are due, in the order that they'll be taken
   possession_count: Int = 0,
   offense: Side? = none,  // whose the latest possession was, or none if this period hasn't had one
 }
@@ -52,6 +53,7 @@ pub fn Court.new(take rosters: Both<Roster>) -> Court {
   }
 
   claim result.ball == :unclaimed and result.trips.is_empty() and result.possession_count == 0
+  claim result.ball_winner is none
 
   lineups = Both { home: starters(rosters.home), visitors: starters(rosters.visitors) }
   Court { rosters, lineups }
@@ -131,6 +133,24 @@ pub fn Court.play(edit self, code: Code) -> Play {
     before.could_make(result.side, result.event.spelled_out())
       and before.expand(result.side, result.event.spelled_out()) returns _
       and before.expand(result.side, result.event.spelled_out()) == result
+  }
+
+  // A field goal with no number is by the player who just got the ball, who doesn't assist it too.
+  // It's never taken for a free throw, or accepted while one is due.
+  claim if succeeds and code.action is :shot(none, _, _) {
+    result.event is :shot(shot)
+      and before.ball_winner == Player { side: result.side, jersey: shot.shooter }
+      and shot.outcome != :made(shot.shooter)
+      and before.trips.is_empty()
+  }
+
+  // Who has just got the ball goes by the latest play alone, lineup changes aside.
+  claim if succeeds {
+    if result.event is :substitution(_) | :new_lineup(_) {
+      @ball_winner == before.ball_winner
+    } else {
+      every player: Player { (@ball_winner == player) == got_ball_in(result, player) }
+    }
   }
 
   // A fouled player is filled in only for an and-one, and is the one who scored.
@@ -542,6 +562,7 @@ fn Court.apply(edit self, play: Play) {
 
 fn Court.award_free_throws(edit self, fouled: Side, foul: Foul) {
   proved require foul.kind == :technical or (@trips.is_empty() and @ball == :held(fouled))
+  proved require @ball_winner is none
 
   if foul.award == :nothing { return }
 

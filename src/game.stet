@@ -1,6 +1,6 @@
 // Reads a game file: the rosters, and then the codes and marks of each period.
 import ./codes
-import ./court { Court, Objection, Refusal }
+import ./court { Court, Objection, Refusal, got_ball_in }
 import ./marks { Mark, TimeLeft }
 import ./plays { Play, Possession }
 import ./rosters { RosterReader }
@@ -36,6 +36,22 @@ pub type Game {
   claim if @court.latest_possession() is some(possession) {
     has_more_than_rebounds(plays_in(@periods), possession)
   }
+
+  // The court knows of a player who just got the ball exactly when the game's record shows one.
+  claim every player: Player {
+    (@court.ball_winner == player) == just_got_ball(@periods, player)
+  }
+
+// They got it in this period's last play, lineup changes aside.
+spec fn just_got_ball(periods: [Period], player: Player) -> Bool {
+  periods.last() is some(period) and latest_play(period) is some(play) and got_ball_in(play, player)
+}
+
+spec fn latest_play(period: Period) -> Play? {
+  plays_among(period.entries)
+    .filter(play => play.event is not :substitution(_) | :new_lineup(_))
+    .last()
+}
 
 pub spec fn has_more_than_rebounds(plays: [Play], possession: Possession) -> Bool {
   any play in plays {
@@ -229,6 +245,13 @@ fn Game.add(edit self, word: Str) {
       and is_read_from(play, word)
   }
 
+  // A field goal with no number is never credited to anyone but the player who just got the ball.
+  claim if succeeds and codes.parse(word) returns code and code.action is :shot(none, _, _) {
+    plays_in(@periods).last() is some(play)
+      and play.event is :shot(shot)
+      and just_got_ball(old @periods, Player { side: play.side, jersey: shot.shooter })
+  }
+
   // Only a mark makes time pass.
   claim if succeeds and is_code(word) { stints_in(@periods) == stints_in(old @periods) }
 
@@ -296,8 +319,9 @@ fn Game.add_mark(edit self, mark: Mark) {
     :period(number) => {
       expected = @periods.size + 1
       if number != expected { fail marks.MarkError.wrong_period(expected) }
+      last_stint = @stint_until(0)
       @court.start_period()
-      if @stint_until(0) is some(stint) { record(edit @periods, :stint(stint)) }
+      if last_stint is some(stint) { record(edit @periods, :stint(stint)) }
       @periods.push(Period {})
       @clock = none
     }

@@ -15,6 +15,14 @@ spec fn Court.could_make(self, side: Side, action: Action) -> Bool {
   opposing = @lineups.of(side.other())
   is_live = @trips.is_empty()
   match action {
+    :shot(none, _, outcome) => is_live
+      and @ball_winner is some(winner)
+      and winner.side == side
+      and is_in(own, winner.jersey)
+      and match outcome {
+        :made(assist) => is_in(own, assist) and assist != winner.jersey
+        :missed(block) => is_in(opposing, block)
+      }
     :shot(shooter, _, :made(assist)) =>
       is_live and @may_attack(side) and is_in(own, shooter) and is_in(own, assist)
     :shot(shooter, _, :missed(block)) =>
@@ -150,6 +158,16 @@ spec fn Court.ball_after(self, play: Play) -> Ball {
     }
     :free_throw(_) => :held(play.side)
     :substitution(_) | :new_lineup(_) => @ball
+  }
+}
+
+// The rebounder, the player who got the jump ball, or the one who stole it.
+pub spec fn got_ball_in(play: Play, player: Player) -> Bool {
+  match play.event {
+    :rebound(rebound) => player.side == play.side and rebound.by == player.jersey
+    :jump_ball(by) => player.side == play.side and by == player.jersey
+    :turnover(turnover) => player.side != play.side and turnover.steal == player.jersey
+    else => false
   }
 }
 
