@@ -116,30 +116,34 @@ The columns are only as good as the codes:
 - **A rating over a few possessions says little.** A possession is never split, so one five can have its points while the next has the possession. Technical free throws add points with no possession at all.
 
 ## What's proved
-Most of the proofs begin once a word has been read as a code, and end at the cells of the printed tables. They hold the program to src/rules.stet, which states the rules of play apart from the code that applies them. Reading a code or a mark and making its play can't panic, short of 2^63 possessions. That the rest doesn't is only tested.
+The proofs hold the program to the rules of play, which are written out separately in src/rules.stet. They leave a gap at each end, which all of the rules below share:
+- **Reading.** They start from what a code or a mark was read as. That `23m3` is read as a missed three by 23 is only tested.
+- **Printing.** They stop at the numbers in each table's rows. That each row has the right name beside it, and that the tables are then printed, is only tested.
+
+Reading a code or a mark can't crash the program, and nor can working out a code's play, short of 2^63 possessions. That nothing else crashes it is only tested.
 
 For any code, in any state of play:
-- **Whose play it is.** The code is accepted exactly when those rules allow it for one team and not the other, and a team letter is never overruled. Apart from that, a code with no letter is refused whenever neither its numbers nor the ball tell the teams apart. That covers rebounds, jump balls, fouls over a loose ball, flagrant fouls with no `&`, technical fouls, substitutions, new lineups and a period's first play.
+- **Whose play it is.** A code with no team letter is accepted exactly when the rules allow it for one team and not the other. One with a letter is accepted exactly when they allow it for that team. A shared number is never guessed: with no letter, a code is refused if neither its numbers nor the ball tell the teams apart. That covers rebounds, jump balls, fouls over a loose ball, flagrant fouls with no `&`, technical fouls, substitutions, new lineups and a period's first play.
 - **It's the play that was typed:** the same kind, players, value and award, made or missed. The only players filled in are a shooter who was left out, and the scorer as the one fouled on an and-one. An `&` is kept, except with `x1`. Spelling out the team and those players would give the same play.
-- **A field goal with no number** is never credited to anyone but the player who got the rebound, the steal or the jump ball in that period's latest play, lineup changes aside. That player is on court, and doesn't have the assist. It's never read as a free throw, with or without a team letter, and it's refused while one is due.
-- **Fouls around a score.** A foul with `&` is accepted only just after a score. It's charged to the team that was scored on, it's in that score's possession, and it gives the ball back to the team that scored. A take foul is never charged to the team with the ball, even just after a basket.
+- **A field goal with no number** is only ever credited to the player who got a rebound, a steal or a jump ball in the play just before it, in the same period. Only clock marks and lineup changes may come in between. That player is on court, and doesn't have the assist. It's never read as a free throw, with or without a team letter, and it's refused while one is due.
+- **Fouls around a score.** A foul with `&` is accepted only just after a score. It's charged to the team that was scored on, it's in that score's possession, and the team that scored has the ball again, for its free throws if there are any. A take foul is never charged to the team with the ball, even just after a basket.
 - **Who is on court.** Every player who shoots, assists, blocks, rebounds, steals, fouls, is fouled, loses the ball or gets a jump ball is on court for the right team. A lineup is always five different numbers from the roster, starting with the first five. Only a substitution or a new lineup changes it, and just as the code says.
-- **Who has the ball.** Nobody shoots or turns the ball over while the other team has it, or while a miss has no rebound. A basket, a turnover or a foul gives it to the other team, a rebound or a jump ball to the team that got it, and a technical foul leaves it alone. The last free throw for a personal foul counts as a basket or a miss, and after a flagrant foul's or a take foul's the shooters keep the ball. Nobody has it when a period begins.
+- **Who has the ball.** Nobody tries a field goal or turns the ball over while the other team has it, or while it's loose after a miss. A basket, a turnover or a foul gives it to the other team, and a rebound or a jump ball to the team that got it. A technical foul and its free throws leave it alone. The last free throw for a personal foul counts as a basket or a miss, and after a flagrant foul's or a take foul's the shooters keep the ball. Nobody has it when a period begins.
 - **Possessions.** An offensive rebound stays in the possession of the miss and leaves that team with the ball, and no new possession begins while they hold it in that period. An and-one is in its basket's possession, and technical fouls, their free throws and lineup changes are in none.
-- **Free throws.** The other team gets just as many as the foul gave, less the second of a one-and-one whose first misses. Technical ones come first, in the order of their fouls. A shooter who is known and on court takes them, unless the code names a teammate on court for a take foul's or a technical foul's. They're credited to the lineups at the foul. While one is due, only free throws, lineup changes and technical fouls are accepted, and the period can't end.
+- **Free throws.** The team that was fouled gets just as many as the foul gave, except that a one-and-one ends if its first misses. Technical ones come first, in the order of their fouls. If the shooter is known and still on court, nobody else may take them, except after a take foul or a technical foul. They count for the lineups that were on court at the foul. While one is due, only free throws, lineup changes and technical fouls are accepted, and the period can't end.
 
 For a whole file:
 - The game has one play for each code, in the same order, from the line where play begins. Splitting the file into lines, and finding that one, are only tested.
-- Every code and period goes through the rules above, in the state of play that the words before it left. If the rosters and marks are accepted, a file is refused only for a word that isn't a code, or a code that those rules refuse.
+- Every code and period goes through the rules above, in the state of play that the words before it left. If a file is UTF-8 text and its rosters and marks are accepted, it's refused only for a word that can't be read as a code, or a code that those rules refuse.
 - A team's score is the worth of its made shots and free throws. Each player has just the points that they shot, and each lineup just those of the plays credited to it. The same five are always one lineup.
-- Every scorer is on the roster. Each team has both tables. The rows of the player table and of the lineup table each add up to their total, which is the team's score, and the points allowed add up to the other team's.
+- In the points part, a team's players' points add up to its score, and so do its lineups'. The points that its lineups allowed add up to the other team's score. Every scorer is on the roster.
 - The play-by-play has every period in order, with one row for each play, and the score beside a basket is the whole game's so far.
 
 For the box score:
-- **No time is lost or counted twice.** The time since a period's latest mark goes to the five on court at the next mark, or when the next period begins. Each team's lineups' minutes add up to the time that the marks cover, and its players' to five times that. Writing a time like the clock is only tested.
+- **No time is lost or counted twice.** The marks cover each period from its first mark to 0:00, except that the file's last period stops at its last mark. The time after a mark goes to the five on court at the next mark, or at the period's end. Each team's lineups' minutes add up to the time covered, and its players' to five times that. Writing a time like the clock is only tested.
 - **Each possession counts for exactly one lineup of each team,** the one credited with its last play other than a rebound. Every possession has such a play.
 - **Players' points add up to the team's score, and their +/- to five times its margin.** Each player's row has their own points, and the minutes and margin of the lineups that they were in. Each lineup's row has its own Min, Off, Def, Scored and Allowed, and those add up to the Total row.
-- A rating is worked out to the nearest tenth, with halves rounded up, and there's none just when there are no possessions. Which columns it's worked out from, and how it's printed, are only tested.
+- A rating is worked out to the nearest tenth, with halves rounded up, and it's left out only when there are no possessions. Which columns it's worked out from, and how it's printed, are only tested.
 
 ## What's checked as it runs
 A foul can only give a number of free throws that its kind allows, and only a personal or flagrant foul can have an `&`.
