@@ -650,3 +650,17 @@ test "a field goal with no number isn't taken for a free throw that's due" with 
   reason = "a free throw is due for Hawks"
   expect_refusal("{two_fives}q1 j32 23m3 r11 7f11x2 +2\n", "line 17, code 6 (+2): {reason}")
 }
+
+// Both teams also have a 12 on the bench. Play begins on line 18.
+const two_twelves = two_fives.replace("8 Kim\n", "8 Kim\n12 Weber\n")
+
+test "a number written with # is refused, and isn't taken for a comment" with scenarios {
+  five = "1\n2\n3\n4\n5\n"
+  (input, line) = each(
+    ("{two_twelves.replace("23 Okafor", "#23 Okafor")}q1 j32 m2 r23 +2\n", 2),
+    ("{two_twelves}q1 j32 11+2 #7+2 4+3\n", 18),
+    ("home Team #1\n{five}visitors Team #2\n{five}q1 jh 1+2\n", 1),
+  )
+  reason = "write the number without #, or put a space after # for a comment"
+  expect_refusal(input, "line {line}: {reason}")
+}
