@@ -97,6 +97,9 @@ spec fn codes_in(lines: [Str]) -> List<List<u8>> {
   lines.flat_map(line => line.bytes.cut('#').0.word_list().filter(word => is_code(word)))
 }
 
+// What would be this line's comment begins with a digit.
+spec fn hides_number(line: [u8]) -> Bool { line.cut('#').1 is some(['0'..='9', ..]) }
+
 spec fn is_read_from(play: Play, word: [u8]) -> Bool {
   word.size <= Size.max_items()
     and is_utf8(word)
@@ -120,6 +123,11 @@ pub fn read(text: Str) -> Game {
   // No play is dropped, repeated, made up or moved.
   claim if succeeds {
     are_read_from(plays_in(result.periods), codes_in(all_lines[start..]))
+  }
+
+  // A number written with # is never passed over as a comment.
+  claim if succeeds {
+    every line in all_lines { not hides_number(line) }
   }
 
   // The game is the one that those lines give, and only they or the rosters can be refused.
