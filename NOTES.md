@@ -16,6 +16,7 @@
 10. In the box score, players' points add up to the team's score, and their +/- to five times its margin.
 11. A field goal with no number is never credited to anyone but the player who just got the ball.
 12. A field goal with no number is never taken for a free throw.
+13. A number directly after a line's first `#` is never passed over in silence.
 
 ## Other rules
 - A code that can't be resolved is refused. The command stops there, and prints no account.
@@ -39,6 +40,7 @@
 - The time between two marks in a period goes to the five on court at the later one, even between free throws. A period that another follows runs on from its last mark to 0:00, for the five on court at its end, even if the next is empty. No other time is anyone's.
 - For each team, a possession goes to the five credited with its last play other than a rebound, whichever team made that play.
 - A line ends at any of Unicode's line breaks, such as a lone CR or U+2028, and so does a comment or a name.
+- A line whose first `#` is directly followed by a digit from 0 to 9 is refused for that, whatever else is wrong with it. A mistake on an earlier line is named first, and so is a missing or short roster if the line is among the plays.
 - A file is refused, at the second team's line, if both teams' names would print exactly alike. That's after a comment is cut off, spaces are made single and control characters are replaced. Capitals count as a difference, and so do characters that only look alike.
 - Jersey numbers are compared as written, so 0 and 00 are different players. A player's name is optional. Codes may be in either case.
 - In the points part, lineups are listed in the order that they first played, with their numbers in roster order. Five who are credited with no play aren't listed, as between two substitutions in a row, or if they were on court only for an earlier foul's free throws.

@@ -9,7 +9,7 @@
 It exits with 1 for a mistake in the game, 2 for a wrong option or a file that can't be read, and 3 if the account couldn't be written. A closed pipe ends it with 141.
 
 ## A game file
-Two rosters come first, under different team names, and the first five players on each start. Play begins at `q1`. Codes are separated by spaces or lines, and `#` starts a comment.
+Two rosters come first, under different team names, and the first five players on each start. Play begins at `q1`. Codes are separated by spaces or lines, and `#` starts a comment, as in `#late` or `# 2 fouls on #23`. Write numbers without it: a line whose first `#` is directly followed by a digit is refused, even `home Team #1`.
 
     home Hawks
     23 Okafor

@@ -159,7 +159,16 @@ fn read_periods(take rosters: Both<Roster>, lines: [Str], first_period: Size) ->
   // Every word is added in turn, marks included, until one is refused.
   spec all_words = words_in(lines[first_period..])
   claim before Game.add(_, word) { all_words.get(Game.add.calls.size) == word.bytes }
-  claim if succeeds { Game.add.calls.size == all_words.size } else { Game.add failed _ }
+  claim if succeeds { Game.add.calls.size == all_words.size }
+
+  // The only other thing that stops it is a number written with #, which always does.
+  claim if succeeds {
+    every line in lines[first_period..] { not hides_number(line) }
+  }
+
+  claim if fails {
+    Game.add failed _ or any line in lines[first_period..] { hides_number(line) }
+  }
 
   // Nothing else changes the game.
   claim before Game.add(added_to, _) { is_up_to_date(added_to) }
@@ -171,6 +180,7 @@ fn read_periods(take rosters: Both<Roster>, lines: [Str], first_period: Size) ->
     invariant is_up_to_date(game)
     invariant Game.add.calls.size == words_in(lines[first_period..line_index]).size
 
+    check_comment(lines[line_index], line_index + 1)
     spec words = lines[line_index].bytes.cut('#').0.word_list()
     for word_index, word in words_of(lines[line_index]) {
       invariant are_read_from(
@@ -212,13 +222,28 @@ fn words_of(line: Str) -> List<Str> {
   line.cut('#').0.words().list()
 }
 
+// The account writes numbers as #23, so one that's typed that way isn't meant as a comment.
+fn check_comment(line: Str, line_number: Int) {
+  claim fails == hides_number(line)
+
+  if line.cut('#').1?.get(0) is some(first) and first.is_digit() {
+    reason = "write the number without #, or put a space after # for a comment"
+    fail Mistake { message: "line {line_number}: {reason}" }
+  }
+}
+
 fn starts_period(line: Str) -> Bool {
   words_of(line).first() is some(word) and marks.period_number(word) is not none
 }
 
 fn read_rosters(lines: [Str]) -> Both<Roster> {
+  claim if succeeds {
+    every line in lines { not hides_number(line) }
+  }
+
   var reader = RosterReader()
   for index, line in lines {
+    check_comment(line, index + 1)
     reader.add_line(words_of(line)) catch e {
       fail Mistake { message: "line {index + 1}: {e.message()}" }
     }

@@ -77,6 +77,31 @@ test "comments, blank lines and Windows line endings are skipped" {
   expect game.periods[0].entries.size == 1
 }
 
+const hash_advice = "write the number without #, or put a space after # for a comment"
+
+test "only a digit directly after a line's first # keeps it from starting a comment" {
+  for before in ["", "8 Kim ", "q1", "q1 1+2 "] {
+    for comment in ["#", "#late", "# 2 fouls on #23", "##2", "#\t2", "#+2", "#q2"] {
+      expect read(sample_rosters + before + comment) == read(sample_rosters + before)
+    }
+
+    for digit in 0..=9 {
+      expect mistake_in("{before}#{digit} # late") == "line 17: {hash_advice}"
+    }
+  }
+}
+
+test "a number written with # is named after any earlier line's mistake, and before any other" {
+  expect mistake_in("4 Again\n#8 Kim") == "line 17: this team already has a number 4"
+  expect mistake_in("4 Again\nq1 #1+2") == "line 17: this team already has a number 4"
+  expect mistake_in("q1 oops\n#1+2") == "line 17, code 2 (oops): this isn't a code"
+  for text in ["#8 Kim\n4 Again", "q1 #1+2\noops", "q1 1m2 r#5", "Kim #8"] {
+    expect mistake_in(text) == "line 17: {hash_advice}"
+  }
+
+  expect read("home A\n1\n2\n3\n4\n#5") fails Mistake { message: "line 6: {hash_advice}" }
+}
+
 test "a comment or a player's name ends at a lone carriage return" {
   expect read("{sample_rosters}q1 1+2 # nice\r5+3\r").plays().size == 2
   expect read("{sample_rosters}8 Kim\r9 Roy\n").rosters().visitors.players.has("9")

@@ -214,7 +214,7 @@ test "teams with the same name are refused at the second one's line" with scenar
   five = "1\n2\n3\n4\n5\n"
   (first, second) = each(("home", "visitors"), ("visitors", "home"))
   expect_refusal(
-    "{first} Team #1\n{five}{second} Team #2\n{five}q1 jh 1+2\n",
+    "{first} Team # 1\n{five}{second} Team # 2\n{five}q1 jh 1+2\n",
     "line 7: both teams have the same name, \"Team\"",
   )
 }
