@@ -664,3 +664,12 @@ test "a number written with # is refused, and isn't taken for a comment" with sc
   reason = "write the number without #, or put a space after # for a comment"
   expect_refusal(input, "line {line}: {reason}")
 }
+
+test "a player's name can't swallow the next player, or the plays" with scenarios {
+  (input, line) = each(
+    ("{two_twelves.replace("Diaz\n", "Diaz  ")}q1 j32 23m3 r5 +2\n", 4),
+    ("{two_twelves.trim_end()}q1 j32 +2 7+3\n", 16),
+  )
+  reason = "a player's name can't have a digit, so start a new line for the next player or for q1"
+  expect_refusal(input, "line {line}: {reason}")
+}
