@@ -132,6 +132,14 @@ test "how a file's lines end changes neither its game nor its line numbers" (see
   expect read("{text}oops") fails Mistake { message: "line 24, code 1 (oops): this isn't a code" }
 }
 
+test "a file that runs on from any player's name is refused at that line" {
+  lines = sample_rosters.lines() + ["q1 1+2"]
+  (index, gap) = (each(1..16), each("", " ", "\t", ", ", "\u{a0}"))
+  if lines[index].starts_with("visitors") { return }
+  joined = lines[..=index].join("\n") + gap + lines[index + 1..].join(gap)
+  expect read(joined) fails Mistake { message } and message.starts_with("line {index + 1}: ")
+}
+
 test "rosters alone are a game that hasn't started" { expect read(sample_rosters).periods == [] }
 
 test "the clock only runs down within a period" {

@@ -84,8 +84,11 @@ pub fn Lineup.substituted(self, entering: Jersey, leaving: Jersey) -> Lineup? {
   Lineup.of(staying + [entering])
 }
 
+// Every player's line has a digit, and so does q1, so a name can't have run on into either.
+pub type PlayerName = Text where it.bytes.all(c => not c.is_digit())
+
 // `players` gives each number's name, which may be empty, in the order that they were listed.
-pub data Roster { name: Text, players: Map<Jersey, Text> = Map() }
+pub data Roster { name: Text, players: Map<Jersey, PlayerName> = Map() }
 
 pub spec fn is_drawn_from(lineup: Lineup, roster: Roster) -> Bool {
   every jersey in lineup.jerseys { roster.players.has(jersey) }
