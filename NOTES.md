@@ -16,7 +16,7 @@
 10. In the box score, players' points add up to the team's score, and their +/- to five times its margin.
 11. A field goal with no number is never credited to anyone but the player who just got the ball.
 12. A field goal with no number is never taken for a free throw.
-13. A number directly after a line's first `#` is never passed over in silence.
+13. A number directly after a line's first `#`, or inside a player's name, is never passed over in silence.
 
 ## Other rules
 - A code that can't be resolved is refused. The command stops there, and prints no account.

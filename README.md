@@ -39,6 +39,8 @@ With `--only plays`, that prints:
                        2-0    Hawks  Reyes #11 makes a two, assisted by Diaz #4
     2 Owls      9:21   2-3    Owls   Berg #23 makes a three
 
+**Each player needs a line of their own, so a player's name can't have a digit from 0 to 9.** That catches `4 Diaz  5 Lin`, and plays that were joined onto the last name. A team's name may have digits, as in `76ers`, so a player on the team's line goes unnoticed. So does `05` typed for `5`, since those are different numbers.
+
 | Code | Meaning |
 |-|-|
 | `23+2` `23+3a4` | 23 makes a two, or a three assisted by 4 |

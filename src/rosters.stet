@@ -1,6 +1,6 @@
 // Reads the rosters at the top of a game file, one line at a time.
 import printf
-import ./teams { Both, Jersey, Roster, Side, is_jersey }
+import ./teams { Both, Jersey, PlayerName, Roster, Side, is_jersey }
 
 pub type RosterError =
   | unknown_line
@@ -9,6 +9,7 @@ pub type RosterError =
   | repeated_team(Side)
   | repeated_name(Text)
   | repeated_number(Jersey)
+  | digit_in_name
   | missing_team(Side)
   | too_few_players(Side)
 
@@ -21,6 +22,8 @@ pub fn RosterError.message(self) -> Text {
     :repeated_team(side) => "there's already a \"{side.name}\" roster"
     :repeated_name(name) => "both teams have the same name, \"{name}\""
     :repeated_number(jersey) => "this team already has a number {jersey}"
+    :digit_in_name =>
+      "a player's name can't have a digit, so start a new line for the next player or for q1"
     :missing_team(side) => "there's no \"{side.name}\" roster"
     :too_few_players(side) => "the \"{side.name}\" roster has fewer than five players"
   }
@@ -56,7 +59,7 @@ fn RosterReader.add_player(edit self, jersey: Jersey, name: Str) {
   side = @current else fail RosterError.player_before_team
   edit roster = @rosters.of(side) else panic("the current team has a roster")
   if roster.players.has(jersey) { fail RosterError.repeated_number(jersey) }
-  roster.players[jersey] = name
+  roster.players[jersey] = PlayerName.of(name) else fail RosterError.digit_in_name
 }
 
 pub fn RosterReader.finish(self) -> Both<Roster> {

@@ -32,6 +32,19 @@ test "names that differ at all are two teams" {
   expect read_rosters("home Hawks\n{five}visitors {other}\n{five}").visitors.name == other
 }
 
+test "a team's name may have a digit, and a player's may not" {
+  digit = each(0..=9)
+  for name in ["{digit}", "{digit}ers", "An{digit}n", "Ann Lee {digit}"] {
+    expect read_rosters("home {name}\n{five}visitors B\n{five}").home.name == name
+    expect read_rosters("home A\n6 {name}") fails :digit_in_name
+  }
+}
+
+test "a player's name may have any other numeral" {
+  name = each("Lee III", "Lee Ⅲ", "Zoë²", "٣")
+  expect read_rosters("home A\n6 {name}\n{five}visitors B\n{five}").home.players.get("6") == name
+}
+
 expect read_rosters("home A\n23m3") fails :unknown_line
 expect read_rosters("home") fails :unnamed_team
 expect read_rosters("4 Ann") fails :player_before_team
