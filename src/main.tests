@@ -673,3 +673,8 @@ test "a player's name can't swallow the next player, or the plays" with scenario
   reason = "a player's name can't have a digit, so start a new line for the next player or for q1"
   expect_refusal(input, "line {line}: {reason}")
 }
+
+test "a technical foul needs a letter if its number is on the other team's bench" with scenarios {
+  reason = "it could be either team, so write htfx1 for Hawks or v12tfx1 for Owls"
+  expect_refusal("{two_twelves}q1 j32 12/7 12tf 23+1\n", "line 18, code 4 (12tf): {reason}")
+}
