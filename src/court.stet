@@ -122,6 +122,13 @@ pub fn Court.play(edit self, code: Code) -> Play {
   // A shared number is never guessed.
   claim if code.side is none and before.is_toss_up(code.action) { fails }
 
+  // A technical foul with no team letter is never charged to a number that both rosters have.
+  claim if succeeds
+      and code.side is none
+      and result.event is :foul(Foul { kind: :technical, by: some(jersey), .. }) {
+    not (@rosters.home.players.has(jersey) and @rosters.visitors.players.has(jersey))
+  }
+
   // A team letter is never overruled.
   claim if succeeds and code.side is some(side) { result.side == side }
 
