@@ -17,6 +17,8 @@
 11. A field goal with no number is never credited to anyone but the player who just got the ball.
 12. A field goal with no number is never taken for a free throw.
 13. A number directly after a line's first `#`, or inside a player's name, is never passed over in silence.
+14. A technical foul with no team letter is never charged to a number that both rosters have.
+15. A code that a refusal offers for either team is accepted in place of the refused one.
 
 ## Other rules
 - A code that can't be resolved is refused. The command stops there, and prints no account.
@@ -33,7 +35,7 @@
 - Anyone on court for the fouled team may shoot a take foul's free throw, or either of a technical foul's. A bare `+` or `m` means the player fouled, or the technical foul's first shooter.
 - A free throw counts for the five who were on court at the foul. No flagrant foul comes between free throws.
 - The analyst says how many free throws a foul gives. Team fouls, the bonus and fouling out aren't tracked, since they differ between leagues.
-- Technical free throws are shot before any others that are due, in the order of their fouls. A technical foul on a player who isn't on court is written as the bench's.
+- Technical free throws are shot before any others that are due, in the order of their fouls.
 - If a shooter is substituted before a free throw, the next one has to name a player on court. That player gets the point, and so does the lineup from the foul.
 - A file may end at any point, even with free throws due, so a game in progress can be read.
 - Periods are numbered from 1 with no gaps, and a mark of 1000 minutes or more is refused. The clock can't go up within a period, and a mark is shown beside the next play. One that's followed by another mark, or by the end of its period, appears only in the explicit codes.

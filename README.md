@@ -56,7 +56,7 @@ With `--only plays`, that prints:
 | `23of` `23of5` | an offensive foul by 23, or by 23 on 5, which gives up the ball |
 | `5ff23` | a flagrant foul, for two free throws (or `x1`, `x3`) and the ball |
 | `5kf23` `5kf` | a take foul, for one free throw and the ball. Anyone on court may shoot it, and a bare `+` or `m` means the player fouled |
-| `5tf` `vtf` | a technical foul on 5, or on the visitors' bench, for one free throw (or `x0`, `x2`). Two players may share them, as in `vtfx2 11+1 4+1` |
+| `5tf` `vtf` | a technical foul on 5, or on the visitors' bench, for one free throw (or `x0`, `x2`). Two players may share them, as in `vtfx2 11+1 4+1`. A bench player's technical foul is written as the bench's, with no number |
 | `j32` `jh` | 32, or the home team, gets a jump ball or a held ball |
 | `12/5` | 12 comes in for 5 |
 | `h=23,11,4,5,12` | the home team's whole five, as after a break |
@@ -68,6 +68,8 @@ With `--only plays`, that prints:
 Any number can have `h` (home) or `v` (visitors) in front. You need that only if both teams could have made the play, and the command tells you when:
 
     courtside: line 15, code 5 (r5): it could be either team, so write rh5 for Hawks or rv5 for Owls
+
+A technical foul also needs its letter if the number is on one team's court and the other's bench. With only the Owls' 12 on court, the choice for `12tf` is `htfx1` or `v12tfx1`. Other plays ignore the other team's bench.
 
 The explicit codes are themselves a game file. NOTES.md has the finer rules.
 
@@ -125,7 +127,8 @@ The proofs hold the program to the rules of play, which are written out separate
 Reading a code or a mark can't crash the program, and nor can working out a code's play, short of 2^63 possessions. That nothing else crashes it is only tested.
 
 For any code, in any state of play:
-- **Whose play it is.** A code with no team letter is accepted exactly when the rules allow it for one team and not the other. One with a letter is accepted exactly when they allow it for that team. A shared number is never guessed: with no letter, a code is refused if neither its numbers nor the ball tell the teams apart. That covers rebounds, jump balls, fouls over a loose ball, flagrant fouls with no `&`, technical fouls, substitutions, new lineups and a period's first play.
+- **Whose play it is.** A code with no team letter is accepted exactly when the rules allow it for one team and not the other, unless it's a technical foul on a number that's on a bench. One with a letter is accepted exactly when they allow it for that team. A shared number is never guessed: with no letter, a code is refused if neither its numbers nor the ball tell the teams apart. That covers rebounds, jump balls, fouls over a loose ball, flagrant fouls with no `&`, technical fouls, substitutions, new lineups and a period's first play. A technical foul with no letter is never charged to a number that both rosters have.
+- **What a refusal offers.** If a code could be either team's, each of the two plays offered would be accepted, with its team and players spelled out. Writing those as codes in the message is only tested.
 - **It's the play that was typed:** the same kind, players, value and award, made or missed. The only players filled in are a shooter who was left out, and the scorer as the one fouled on an and-one. An `&` is kept, except with `x1`. Spelling out the team and those players would give the same play.
 - **A field goal with no number** is only ever credited to the player who got a rebound, a steal or a jump ball in the play just before it, in the same period. Only clock marks and lineup changes may come in between. That player is on court, and doesn't have the assist. It's never read as a free throw, with or without a team letter, and it's refused while one is due.
 - **Fouls around a score.** A foul with `&` is accepted only just after a score. It's charged to the team that was scored on, it's in that score's possession, and the team that scored has the ball again, for its free throws if there are any. A take foul is never charged to the team with the ball, even just after a basket.
@@ -148,7 +151,7 @@ For the box score:
 - A rating is worked out to the nearest tenth, with halves rounded up, and it's left out only when there are no possessions. Which columns it's worked out from, and how it's printed, are only tested.
 
 ## What's checked as it runs
-A foul can only give a number of free throws that its kind allows, and only a personal or flagrant foul can have an `&`.
+A foul can only give a number of free throws that its kind allows, only a personal or flagrant foul can have an `&`, and a technical foul names nobody as fouled. A player's name can't have a digit.
 
 ## What's only tested
 - The rest of reading a word as a code, and reading the rosters and the marks, including that the teams' names differ, that periods come in order, and that the clock is under 1000 minutes and runs down.

@@ -113,7 +113,7 @@ pub fn Court.play(edit self, code: Code) -> Play {
   spec before = old self
 
   // A code is accepted just when it fits exactly one team, and otherwise it changes nothing.
-  claim succeeds == (before.fits(code, :home) != before.fits(code, :visitors))
+  claim succeeds == before.fits_just_one(code)
   claim if succeeds { before.fits(code, result.side) } else { identical(self, before) }
 
   // No code crashes the program, short of overflowing the count of possessions.
@@ -127,6 +127,11 @@ pub fn Court.play(edit self, code: Code) -> Play {
       and code.side is none
       and result.event is :foul(Foul { kind: :technical, by: some(jersey), .. }) {
     not (@rosters.home.players.has(jersey) and @rosters.visitors.players.has(jersey))
+  }
+
+  // Each play that's offered instead of a guess fits its team, once it's spelled out.
+  claim if fails Refusal(:fits_both(readings)) {
+    before.is_open_to(:home, readings.home) and before.is_open_to(:visitors, readings.visitors)
   }
 
   // A team letter is never overruled.
@@ -332,14 +337,22 @@ fn Court.acting_side(self, code: Code) -> Side {
   }
 
   match (@objection(:home, code.action), @objection(:visitors, code.action)) {
-    (none, some(_)) => :home
-    (some(_), none) => :visitors
+    (none, some(_)) if @bench_technical(:visitors, code.action) is none => :home
+    (some(_), none) if @bench_technical(:home, code.action) is none => :visitors
     (some(home), some(visitors)) => fail Refusal.fits_neither(Both { home, visitors })
-    (none, none) => fail Refusal.fits_both(Both {
-      home: @expand(:home, code.action),
-      visitors: @expand(:visitors, code.action),
+    else => fail Refusal.fits_both(Both {
+      home: @expand(:home, @bench_technical(:home, code.action) else code.action),
+      visitors: @expand(:visitors, @bench_technical(:visitors, code.action) else code.action),
     })
   }
+}
+
+// A player on the bench can get a technical foul too. If that's what this would be for this team,
+// returns it as the bench's, which is how it has to be written.
+fn Court.bench_technical(self, side: Side, action: Action) -> Action? {
+  :foul(Foul { kind: :technical, by: some(jersey), award, .. }) = action else return none
+  if @not_on_bench(side, jersey) is not none { return none }
+  :foul(Foul { kind: :technical, by: none, on: none, award })
 }
 
 // Returns none if this team could have done this now.

@@ -43,7 +43,10 @@ pub data Foul {
   on: Jersey?,
   award: Award = :nothing,
   has_ampersand: Bool = false,  // & says that it came with the score just made
-} where can_award(kind, award) and (kind.can_come_with_score() or not has_ampersand)
+}
+  where can_award(kind, award)
+    and (kind.can_come_with_score() or not has_ampersand)
+    and (kind != :technical or on is none)
 
 // The free throws for one foul.
 pub data Trip {

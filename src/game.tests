@@ -65,6 +65,22 @@ test "the rest of a field goal with no number has to fit its shooter" {
     == "23 isn't on court for Hawks, so the shooter's number is needed"
 }
 
+test "a technical foul that could be on a bench player is offered as the bench's, with its award" {
+  (typed, award) = each(("", 1), ("x0", 0), ("x1", 1), ("x2", 2))
+  expect reason_for("4tf{typed}")
+    == "it could be either team, so write h4tfx{award} for Hawks or vtfx{award} for Owls"
+  expect reason_for("30/5 30tf{typed}")
+    == "it could be either team, so write htfx{award} for Hawks or v30tfx{award} for Owls"
+}
+
+test "the other team's bench matters only to a technical foul with no letter" {
+  expect reason_for(each("h4tf", "1tf", "3/1 3tf", "4f", "4ff", "4kf", "4of", "j4", "5m2 r4"))
+    == "no mistake"
+  expect reason_for("v4tf") == "4 isn't on court for Owls"
+  expect reason_for("30tf") == "30 isn't on court for Hawks, and 30 isn't on court for Owls"
+  expect reason_for("3tf") == "3 isn't on court for Hawks, and 3 isn't on court for Owls"
+}
+
 test "periods come in order, and each starts with nobody holding the ball" {
   expect mistake_in("q2") == "line 17, code 1 (q2): the next period is q1"
   expect mistake_in("q1 q1") == "line 17, code 2 (q1): the next period is q2"

@@ -6,6 +6,21 @@ part of court
 
 // ---- Who could have made a play ----
 
+spec fn Court.fits_just_one(self, code: Code) -> Bool {
+  @fits(code, :home) != @fits(code, :visitors) and not @could_be_for_bench_player(code)
+}
+
+spec fn Court.could_be_for_bench_player(self, code: Code) -> Bool {
+  code.side is none
+    and code.action is :foul(Foul { kind: :technical, by: some(jersey), .. })
+    and (@is_on_bench(:home, jersey) or @is_on_bench(:visitors, jersey))
+}
+
+// This is that team's play, and its explicit code would be accepted.
+spec fn Court.is_open_to(self, side: Side, play: Play) -> Bool {
+  play.side == side and @fits_just_one(Code { side, action: play.event.spelled_out() })
+}
+
 spec fn Court.fits(self, code: Code, side: Side) -> Bool {
   code.side != side.other() and @could_make(side, code.action)
 }

@@ -169,7 +169,7 @@ fn Simulation.call_technical(edit self) {
   team = @rng.below(2)
   letter = letters[team]
   number = if @one_in(2) { @anyone(team) } else { "" }
-  needed_letter = if number.is_empty() { letter } else { @letter_if_shared(team, number) }
+  needed_letter = if number.is_empty() or rosters[1 - team].has(number) { letter } else { "" }
   award = ["0", "1", "1", "2"][@rng.below(4)]
   typed = "{needed_letter}{number}tf{if award == "1" { "" } else { "x{award}" }}"
   @write_play(team, typed, "{letter}{number}tfx{award}", in_possession: false)
