@@ -678,3 +678,9 @@ test "a technical foul needs a letter if its number is on the other team's bench
   reason = "it could be either team, so write htfx1 for Hawks or v12tfx1 for Owls"
   expect_refusal("{two_twelves}q1 j32 12/7 12tf 23+1\n", "line 18, code 4 (12tf): {reason}")
 }
+
+test "the refusal for a forgotten & offers it" with scenarios {
+  reason = "7 isn't on court for Hawks, and the ball is with Owls, so their foul is an offensive"
+    + " one, as in 5of; if it came with the score, write &7f11x2"
+  expect_refusal("{two_twelves}q1 j32 11+2 7f11x2 + +\n", "line 18, code 4 (7f11x2): {reason}")
+}
