@@ -236,3 +236,33 @@ test "any game that's accepted reads back the same from its explicit codes" (see
   expect game.plays().size >= 10
   expect_round_trip(game)
 }
+
+// Checks a refusal's advice as the analyst would, by typing it in place of the refused word.
+fn expect_sound_advice(before: Str, word: Str, reason: Str) {
+  (cause, with_ampersand) = reason.cut_text("; if it came with the score, write ")
+  if reason_for("{before} &{word}") == "no mistake" {
+    expect with_ampersand == "&{word}"
+  } else {
+    expect with_ampersand is none
+  }
+
+  if cause.strip_prefix("it could be either team, so write ") is some(choice) {
+    for offered in choice.trim_suffix(" for Owls").split_text(" for Hawks or ") {
+      expect reason_for("{before} {offered}") == "no mistake"
+    }
+  }
+}
+
+test "a refusal offers & just when that would do, and any code it offers is accepted" (seed: u64) {
+  var rng = random.new(seed), before = "1+2"
+  for _ in 0..100 {
+    code = random_code(edit rng)
+    word = if rng.below(4) == 0 { code.upper_ascii() } else { code }
+    reason = reason_for("{before} {word}")
+    if reason == "no mistake" {
+      before.add(" {word}")
+    } else {
+      expect_sound_advice(before, word, reason)
+    }
+  }
+}
