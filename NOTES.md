@@ -18,7 +18,7 @@
 12. A field goal with no number is never taken for a free throw.
 13. A number directly after a line's first `#`, or inside a player's name, is never passed over in silence.
 14. A technical foul with no team letter is never charged to a number that both rosters have.
-15. A code that a refusal offers for either team is accepted in place of the refused one.
+15. A code that a refusal offers, for either team or with `&`, is accepted in place of the refused one.
 
 ## Other rules
 - A code that can't be resolved is refused. The command stops there, and prints no account.

@@ -63,7 +63,7 @@ With `--only plays`, that prints:
 | `q2` | the next period begins. Overtimes carry on the count |
 | `@7:05` `@0:03.4` | the time that's left in the period, which has to be under 1000 minutes |
 
-**After a basket, a personal foul with neither `&` nor `x1` is the scoring team's,** since the other team has the ball by then. If both teams have a 5 and a 23, `11+2 5f23x2 + +` makes it 2-2, and `11+2 &5f23x2 + +` makes it 4-0.
+**After a basket, a personal foul with neither `&` nor `x1` is the scoring team's,** since the other team has the ball by then. If both teams have a 5 and a 23, `11+2 5f23x2 + +` makes it 2-2, and `11+2 &5f23x2 + +` makes it 4-0. If a refused code would be accepted with `&` in front, the refusal offers that.
 
 Any number can have `h` (home) or `v` (visitors) in front. You need that only if both teams could have made the play, and the command tells you when:
 
@@ -128,7 +128,7 @@ Reading a code or a mark can't crash the program, and nor can working out a code
 
 For any code, in any state of play:
 - **Whose play it is.** A code with no team letter is accepted exactly when the rules allow it for one team and not the other, unless it's a technical foul on a number that's on a bench. One with a letter is accepted exactly when they allow it for that team. A shared number is never guessed: with no letter, a code is refused if neither its numbers nor the ball tell the teams apart. That covers rebounds, jump balls, fouls over a loose ball, flagrant fouls with no `&`, technical fouls, substitutions, new lineups and a period's first play. A technical foul with no letter is never charged to a number that both rosters have.
-- **What a refusal offers.** If a code could be either team's, each of the two plays offered would be accepted, with its team and players spelled out. Writing those as codes in the message is only tested.
+- **What a refusal offers.** If a code could be either team's, each of the two plays offered would be accepted, with its team and players spelled out. Writing those as codes in the message is only tested, and so is offering `&`.
 - **It's the play that was typed:** the same kind, players, value and award, made or missed. The only players filled in are a shooter who was left out, and the scorer as the one fouled on an and-one. An `&` is kept, except with `x1`. Spelling out the team and those players would give the same play.
 - **A field goal with no number** is only ever credited to the player who got a rebound, a steal or a jump ball in the play just before it, in the same period. Only clock marks and lineup changes may come in between. That player is on court, and doesn't have the assist. It's never read as a free throw, with or without a team letter, and it's refused while one is due.
 - **Fouls around a score.** A foul with `&` is accepted only just after a score. It's charged to the team that was scored on, it's in that score's possession, and the team that scored has the ball again, for its free throws if there are any. A take foul is never charged to the team with the ball, even just after a basket.
@@ -163,4 +163,5 @@ Besides examples, the tests:
 - end a game's lines with every kind of line break, with and without comments.
 - spell each kind of code, with and without team letters.
 - play out random games whose truth is known, write them in the shortest codes, and compare the explicit codes, possessions, clock, running score, points and every cell of the box score. These have overtimes, held balls, field goals with no number, fouls that come with a basket, take fouls, shared technical free throws, technical fouls while a free throw is due or a miss is loose, and shooters who leave the court.
+- follow the advice in random codes' refusals, and check that `&` is offered just when it would be accepted.
 - build games from whichever random codes are accepted, and read their explicit codes back in.

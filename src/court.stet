@@ -329,6 +329,13 @@ pub fn Court.play(edit self, code: Code) -> Play {
   play
 }
 
+pub fn Court.would_accept(self, code: Code) -> Bool {
+  claim result == @fits_just_one(code)
+
+  _ = @acting_side(code) catch _ { return false }
+  true
+}
+
 fn Court.acting_side(self, code: Code) -> Side {
   implied = if code.action is :shot(none, _, _) { @ball_winner?.side } else { none }
   if (code.side else implied) is some(side) {

@@ -194,7 +194,8 @@ fn read_periods(take rosters: Both<Roster>, lines: [Str], first_period: Size) ->
         reason = match e {
           codes.CodeError(error) => "{error.message}"
           marks.MarkError(error) => error.message()
-          Refusal(refusal) => refusal_message(refusal, game.rosters())
+          Refusal(refusal) =>
+            refusal_message(refusal, game.rosters()) + ampersand_advice(game.court, word)
         }
 
         fail Mistake { message: "line {line_index + 1}, code {word_index + 1} ({word}): {reason}" }
@@ -395,6 +396,13 @@ fn refusal_message(refusal: Refusal, rosters: Both<Roster>) -> Text {
       "it could be either team, so write {home_code} or {visitors_code}"
     }
   }
+}
+
+// This is empty unless a forgotten & could be all that's wrong with the word.
+fn ampersand_advice(state: Court, word: Str) -> Text {
+  offered = "&{word}"
+  code = codes.parse(offered) catch _ { return "" }
+  if state.would_accept(code) { "; if it came with the score, write {offered}" } else { "" }
 }
 
 fn objection_message(objection: Objection, rosters: Both<Roster>) -> Text {

@@ -81,6 +81,25 @@ test "the other team's bench matters only to a technical foul with no letter" {
   expect reason_for("3tf") == "3 isn't on court for Hawks, and 3 isn't on court for Owls"
 }
 
+test "& is offered after any reason, with the code as it was typed" {
+  score = each("1+2", "5f1x2 + +", "1+2 @1:00 3/2 htf 5+1")
+  (word, reason) = each(
+    ("V5F1x0", "the ball is with Owls, so their foul is an offensive one, as in 5of"),
+    ("23ff11", "it could be either team, so write h23ffv11x2 for Hawks or v23ffh11x2 for Owls"),
+  )
+  expect reason_for("{score} {word}") == "{reason}; if it came with the score, write &{word}"
+}
+
+test "& isn't offered where it would be refused too" {
+  for text in [
+    "jv 5f1", "1+2 5f3", "1+2 q2 jv 5f1", "1+2 htf 5f1", "1+2 5kf1", "1+2 5of1x2", "1+2 1fx1",
+    "1+2 &1f", "5f1x2 + q2",
+  ] {
+    reason = reason_for(text)
+    expect reason != "no mistake" and not reason.contains("write &")
+  }
+}
+
 test "periods come in order, and each starts with nobody holding the ball" {
   expect mistake_in("q2") == "line 17, code 1 (q2): the next period is q1"
   expect mistake_in("q1 q1") == "line 17, code 2 (q1): the next period is q2"
