@@ -684,3 +684,9 @@ test "the refusal for a forgotten & offers it" with scenarios {
     + " one, as in 5of; if it came with the score, write &7f11x2"
   expect_refusal("{two_twelves}q1 j32 11+2 7f11x2 + +\n", "line 18, code 4 (7f11x2): {reason}")
 }
+
+test "a put-back after its shooter's substitution is refused, with the way out" with scenarios {
+  reason = "11 isn't on court for Hawks, so the shooter's number is needed"
+    + "; if the shot was 11's, put it before the lineup change"
+  expect_refusal("{two_twelves}q1 j32 m2 r11 12/11 +2\n", "line 18, code 6 (+2): {reason}")
+}
