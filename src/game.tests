@@ -285,3 +285,25 @@ test "a refusal offers & just when that would do, and any code it offers is acce
     }
   }
 }
+
+test "a shot can be credited to whoever got the ball, after any lineup changes" (seed: u64) {
+  var rng = random.new(seed), changes = ""
+  (got_ball, number) =
+    [("jh23", "23"), ("1m2 rh11", "11"), ("1m2 rv11", "11"), ("1ts23", "23")][rng.below(4)]
+  shot = ["+2", "+3", "m2", "m3"][rng.below(4)]
+  meant = read("{sample_rosters}q1 {got_ball} {shot}").plays().last()?.explicit_code()
+  for _ in 0..12 {
+    shapes = ["30/23", "23/30", "30/11", "11/30", "=1,2,3,4,30", "=4,5,6,7,30", "=23,11,4,30,1"]
+    change = ["h", "v"][rng.below(2)] + shapes[rng.below(shapes.size)]
+    if reason_for("{got_ball} {changes} {change}") == "no mistake" { changes.add(" {change}") }
+
+    var typed = "{got_ball} {changes} {shot}"
+    reason = reason_for(typed)
+    if reason != "no mistake" {
+      expect reason.cut(';').1 == " if the shot was {number}'s, put it before the lineup change"
+      typed = "{got_ball} {shot} {changes}"
+    }
+
+    expect read("{sample_rosters}q1 {typed}").plays().any(play => play.explicit_code() == meant)
+  }
+}
