@@ -1,8 +1,5 @@
 # Notes
 
-## Open questions about the spec
-- **What if the player who got the ball is taken off before a field goal with no number, as in `r11 12/11 +2`?** The ticket lets lineup changes come in between, but rule 2 keeps the shot from 11, and rule 11 from anyone else. Here it's refused, saying that 11 isn't on court, so the shooter's number is needed. If 11 is back on court by then, it's 11's.
-
 ## Rules that must always hold
 1. A number that both teams have on court is never guessed. A code is accepted only if exactly one team could have made the play, and a later play never settles it.
 2. Nobody is credited with a play from the bench, and each team always has five different players on court.
@@ -26,7 +23,7 @@
 - A foul that comes with a score, whether an and-one or one with `&`, belongs to that score's possession, and so do its free throws. A technical foul and its free throws belong to none, though their points count.
 - Nobody has the ball when a period begins. The first play has to fit just one team, or have a team letter.
 - A miss needs its rebound, a foul or a jump ball before the next shot or turnover, unless the period ends. A missed free throw needs one only if it's the last for a personal foul, or the first of a one-and-one.
-- A field goal with no number is by the player who got a rebound, a steal or a jump ball in the play just before it, in the same period. Only clock marks and lineup changes may come in between. As with any shot, the shooter can't have the assist, so `r11 +2a11` is refused.
+- A field goal with no number is by the player who got a rebound, a steal or a jump ball in the play just before it, in the same period. Only clock marks and lineup changes may come in between. It's refused while that player is off court, and is theirs if they're back. As with any shot, the shooter can't have the assist, so `r11 +2a11` is refused.
 - With no such player, it's refused because a free throw is due, or else because a miss has no rebound, or else because the shooter's number is needed, whatever team letter, assist or block it has.
 - A personal foul with `x1`, or a personal or flagrant foul with `&`, is accepted only from a team that has just been scored on, with no free throw due. The score may be a field goal or a personal foul's last free throw, and clock marks, lineup changes and technical fouls may come in between. No other code takes `&`.
 - A foul with `&` is described like any other of its kind, and leaves the ball where that would. With no free throws, the team that scored has it again. A flagrant foul always gives some, so `&7ffx0` is refused.

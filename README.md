@@ -45,7 +45,7 @@ With `--only plays`, that prints:
 |-|-|
 | `23+2` `23+3a4` | 23 makes a two, or a three assisted by 4 |
 | `23m3` `23m2b5` | 23 misses a three, or a two blocked by 5 |
-| `+2` `+3a4` `m2b5` `m3` | a shot by the player who just got a rebound, a steal or a jump ball, as in `r11 +2`, `23ts7 +2` or `j32 m3`. Only clock marks and lineup changes may come in between, and that player has to be on court |
+| `+2` `+3a4` `m2b5` `m3` | a shot by the player who just got a rebound, a steal or a jump ball, as in `r11 +2`, `23ts7 +2` or `j32 m3`. Only clock marks and lineup changes may come in between, and that player has to be on court, so put the shot before a change that takes them off |
 | `r11` `rh` | a rebound by 11, or by the home team, as when the ball goes out |
 | `23t` `23ts5` `t` | a turnover by 23, one stolen by 5, or one by the team |
 | `5f` `5f23` | a foul by 5, or by 5 on 23. It's the defense's, or either team's while a miss is loose |

@@ -422,6 +422,7 @@ fn objection_message(objection: Objection, rosters: Both<Roster>) -> Text {
     :no_ball_winner => "the shooter's number is needed, as in 23+2"
     :ball_winner_left(Player { side, jersey }) =>
       "{jersey} isn't on court for {rosters.of(side).name}, so the shooter's number is needed"
+        + "; if the shot was {jersey}'s, put it before the lineup change"
     :own_assist => codes.CodeError.same_player_twice.message
     :no_basket_for_one_shot => "a foul gives one free throw only just after the other team's basket"
     :no_score_for_ampersand => "a foul takes & only just after the other team's score"

@@ -63,6 +63,7 @@ test "the rest of a field goal with no number has to fit its shooter" {
   expect reason_for("jh23 m2b23") == "no mistake"
   expect reason_for("jh23 3/23 +2")
     == "23 isn't on court for Hawks, so the shooter's number is needed"
+      + "; if the shot was 23's, put it before the lineup change"
 }
 
 test "a technical foul that could be on a bench player is offered as the bench's, with its award" {
