@@ -690,3 +690,20 @@ test "a put-back after its shooter's substitution is refused, with the way out" 
     + "; if the shot was 11's, put it before the lineup change"
   expect_refusal("{two_twelves}q1 j32 m2 r11 12/11 +2\n", "line 18, code 6 (+2): {reason}")
 }
+
+test "comments, a team's digits and the codes that refusals offer are accepted" with scenarios {
+  rosters = two_twelves.replace("Hawks", "76ers")
+  commented = rosters.replace("Okafor", "Okafor # 2 fouls on #23").replace("Kim", "Kim #late")
+  codes = "j32 12/7 htfx1 23+1 v12tfx1 23m1 10tfx0 4m2 r12 +2 4m2 r11 h12/11 11/12 +2 &10f11x2 + +"
+  expected = rosters + """
+    q1
+    jh32 v12/v7 htfx1 v23+1 v12tfx1 h23m1 v10tfx0 h4m2 rv12  # possession 1, 76ers
+    v12+2  # possession 2, Owls
+    h4m2 rh11 h12/h11 h11/h12 h11+2 &v10fh11x2 h11+1 h11+1  # possession 3, 76ers
+
+    """
+  with_tool(() => {
+    expect run_command("--only codes", input: "{commented}q1 {codes}\n")
+      == CommandResult { stdout: expected }
+  })
+}
