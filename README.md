@@ -39,7 +39,7 @@ With `--only plays`, that prints:
                        2-0    Hawks  Reyes #11 makes a two, assisted by Diaz #4
     2 Owls      9:21   2-3    Owls   Berg #23 makes a three
 
-**Each player needs a line of their own, so a player's name can't have a digit from 0 to 9.** That catches `4 Diaz  5 Lin`, and plays that were joined onto the last name. A team's name may have digits, as in `76ers`, so a player on the team's line goes unnoticed. So does `05` typed for `5`, since those are different numbers.
+**Each player needs a line of their own, so a player's name can't have a digit from 0 to 9.** That catches `4 Diaz  5 Lin`, and plays that were joined onto the last name. A team's name may have digits, as in `76ers`, so a player on the team's line goes unnoticed. So does `05` typed for `5`, since those are different numbers, and so do plays that were joined onto a comment.
 
 | Code | Meaning |
 |-|-|
@@ -139,7 +139,8 @@ For any code, in any state of play:
 
 For a whole file:
 - The game has one play for each code, in the same order, from the line where play begins. Splitting the file into lines, and finding that one, are only tested.
-- Every code and period goes through the rules above, in the state of play that the words before it left. If a file is UTF-8 text and its rosters and marks are accepted, it's refused only for a word that can't be read as a code, or a code that those rules refuse.
+- Every code and period goes through the rules above, in the state of play that the words before it left. If a file is UTF-8 text and its rosters and marks are accepted, it's refused only for a number written with `#`, a word that can't be read as a code, or a code that those rules refuse.
+- No line of a file that's accepted has a digit directly after its first `#`.
 - A team's score is the worth of its made shots and free throws. Each player has just the points that they shot, and each lineup just those of the plays credited to it. The same five are always one lineup.
 - In the points part, a team's players' points add up to its score, and so do its lineups'. The points that its lineups allowed add up to the other team's score. Every scorer is on the roster.
 - The play-by-play has every period in order, with one row for each play, and the score beside a basket is the whole game's so far.
@@ -155,7 +156,7 @@ A foul can only give a number of free throws that its kind allows, only a person
 
 ## What's only tested
 - The rest of reading a word as a code, and reading the rosters and the marks, including that the teams' names differ, that periods come in order, and that the clock is under 1000 minutes and runs down.
-- The rest of what's printed: descriptions, names and labels, the possession and clock columns, the points part's +/-, each team's heading with its count of possessions, the tables' layout and the reasons for refusals. So is which lineups are listed when they have no points, and in what order.
+- The rest of what's printed: descriptions, names and labels, the possession and clock columns, the points part's +/-, each team's heading with its count of possessions, the tables' layout, the reasons for refusals and which mistake is named first. So is which lineups are listed when they have no points, and in what order.
 - The box score's columns from FG to TF, its Team row, and Net.
 - That the explicit codes, as text, read back as the same game.
 
