@@ -1,21 +1,17 @@
 # Notes
 
 ## Rules that must always hold
-1. A number that both teams have on court is never guessed. A code is accepted only if exactly one team could have made the play, and a later play never settles it.
+1. A shared number is never guessed. A code is accepted only if exactly one team could have made the play, and a later play never settles it. A number is shared if both teams have it on court or, for a technical foul, on their rosters.
 2. Nobody is credited with a play from the bench, and each team always has five different players on court.
 3. Only the team with the ball shoots or turns it over.
 4. An offensive rebound continues the same possession.
 5. Free throws go to the team that was fouled, and play doesn't go on until they've all been taken.
-6. Player points and lineup points each add up to the team's score, and what one team's lineups allow is what the other team scored.
-7. The explicit codes, read back in, give the same game.
-8. No time is lost or counted twice. Each team's lineups' minutes add up to the time that the marks cover, and its players' to five times that.
-9. Each possession counts for exactly one lineup of each team.
-10. In the box score, players' points add up to the team's score, and their +/- to five times its margin.
-11. A field goal with no number is never credited to anyone but the player who just got the ball.
-12. A field goal with no number is never taken for a free throw.
-13. A number directly after a line's first `#`, or inside a player's name, is never passed over in silence.
-14. A technical foul with no team letter is never charged to a number that both rosters have.
-15. A code that a refusal offers, for either team or with `&`, is accepted in place of the refused one.
+6. A field goal with no number is never credited to anyone but the player who just got the ball, and is never taken for a free throw.
+7. In every table, player points and lineup points each add up to the team's score. What one team's lineups allow is what the other team scored, and its players' +/- add up to five times its margin.
+8. No time or possession is lost or counted twice. Each team's lineups' minutes add up to the time that the marks cover, and its players' to five times that. Each possession counts for exactly one lineup of each team.
+9. The explicit codes, read back in, give the same game.
+10. A number directly after a line's first `#`, or inside a player's name, is never passed over in silence.
+11. A code that a refusal offers, for either team or with `&`, is accepted in place of the refused one.
 
 ## Other rules
 - A code that can't be resolved is refused. The command stops there, and prints no account.
