@@ -707,3 +707,185 @@ test "comments, a team's digits and the codes that refusals offer are accepted" 
       == CommandResult { stdout: expected }
   })
 }
+
+test "the play-by-play has words for fouls, team plays and a new five" with scenarios {
+  expected = """
+    Hawks (home) against Owls
+
+    Period 1
+    Possession  Clock   Score  Team   Play
+    1 Owls                     Owls   Jump ball won
+                               Owls   Tanaka #7 commits an offensive foul on Diaz #4
+    2 Hawks                    Owls   Moss #10 commits a foul on Diaz #4, for a one-and-one
+                        1-0    Hawks  Diaz #4 makes the first of a one-and-one
+                               Hawks  The bench commits a technical foul, for 1 free throw
+                        1-1    Owls   Petit #44 makes technical free throw 1 of 1
+                               Hawks  Diaz #4 misses free throw 2 of 2
+                               Hawks  Team rebound, offensive
+                               Hawks  Team turnover
+    3 Owls      0:03.4         Owls   Tanaka #7 misses a three, blocked by Novak #32
+
+    Period 2
+    Possession  Clock  Score  Team   Play
+                              Hawks  On court: Okafor #23, Diaz #4, Lin #5, Novak #32, Shaw #12
+    4 Hawks                   Owls   Cole #5 commits a flagrant foul on Shaw #12, for 1 free throw and the ball
+                       2-1    Hawks  Shaw #12 makes free throw 1 of 1
+                       5-1    Hawks  Shaw #12 makes a three
+
+    """
+  codes = "jv 7of4 10f4x1+1 + htf 44+1 m rh t @0:03.4 7m3b32\nq2 h=12,32,5,4,23 5ff12x1 + 12+3"
+  with_tool(() => {
+    expect run_command("--only plays", input: "{two_twelves}q1 {codes}\n")
+      == CommandResult { stdout: expected }
+  })
+}
+
+test "the points part lists the fives that played, in the order that they did" with scenarios {
+  expected = """
+    Hawks: 6 points in 3 possessions
+
+    Player      Points
+    Okafor #23       0
+    Reyes #11        4
+    Diaz #4          0
+    Lin #5           0
+    Novak #32        0
+    Shaw #12         2
+    Total            6
+
+    Lineup         Scored  Allowed  +/-
+    23 11 5 32 12       2        0   +2
+    23 11 4 5 32        2        3   -1
+    23 4 5 32 12        2        0   +2
+    Total               6        3   +3
+
+    Owls: 3 points in 2 possessions
+
+    Player     Points
+    Berg #23        0
+    Cole #5         0
+    Tanaka #7       3
+    Moss #10        0
+    Petit #44       0
+    Kim #8          0
+    Weber #12       0
+    Total           3
+
+    Lineup        Scored  Allowed  +/-
+    23 5 7 10 44       3        2   +1
+    23 5 44 8 12       0        4   -4
+    Total              3        6   -3
+
+    """
+  codes = "@10:00 @9:00 12/4 j32 11+2 @8:00 4/12 7+3 8/7 12/10 44f11x2 + 12/32 + 32/12 8m2 r4 @8:00 12/11 12+2 @5:00"
+  with_tool(() => {
+    expect run_command("--only points", input: "{two_twelves}q1 {codes}\n")
+      == CommandResult { stdout: expected }
+  })
+}
+
+test "the box score lists the fives with time or a play, most minutes first" with scenarios {
+  expected = """
+    Hawks: 6 points in 3 possessions
+
+    Player        Min  Pts   FG   3P   FT  OR  DR  Ast  Stl  Blk  TO  PF  TF  +/-
+    Okafor #23   5:00    0  0-0  0-0  0-0   0   0    0    0    0   0   0   0   +3
+    Reyes #11    2:00    4  1-1  0-0  2-2   0   0    0    0    0   0   0   0   +1
+    Diaz #4      4:00    0  0-0  0-0  0-0   0   1    0    0    0   0   0   0   +1
+    Lin #5       5:00    0  0-0  0-0  0-0   0   0    0    0    0   0   0   0   +3
+    Novak #32    5:00    0  0-0  0-0  0-0   0   0    0    0    0   0   0   0   +3
+    Shaw #12     4:00    2  1-1  0-0  0-0   0   0    0    0    0   0   0   0   +4
+    Team            -    -    -    -    -   0   0    -    -    -   0   -   0    -
+    Total       25:00    6  2-2  0-0  2-2   0   1    0    0    0   0   0   0   +3
+
+    Lineup          Min  Off  Def  Scored  Allowed   ORtg   DRtg    Net
+    23 4 5 32 12   3:00    1    0       2        0  200.0      -      -
+    23 11 4 5 32   1:00    1    2       2        3  200.0  150.0  +50.0
+    23 11 5 32 12  1:00    1    0       2        0  200.0      -      -
+    Total          5:00    3    2       6        3  200.0  150.0  +50.0
+
+    Owls: 3 points in 2 possessions
+
+    Player       Min  Pts   FG   3P   FT  OR  DR  Ast  Stl  Blk  TO  PF  TF  +/-
+    Berg #23    5:00    0  0-0  0-0  0-0   0   0    0    0    0   0   0   0   -3
+    Cole #5     5:00    0  0-0  0-0  0-0   0   0    0    0    0   0   0   0   -3
+    Tanaka #7   2:00    3  1-1  1-1  0-0   0   0    0    0    0   0   0   0   +1
+    Moss #10    2:00    0  0-0  0-0  0-0   0   0    0    0    0   0   0   0   +1
+    Petit #44   5:00    0  0-0  0-0  0-0   0   0    0    0    0   0   1   0   -3
+    Kim #8      3:00    0  0-1  0-0  0-0   0   0    0    0    0   0   0   0   -4
+    Weber #12   3:00    0  0-0  0-0  0-0   0   0    0    0    0   0   0   0   -4
+    Team           -    -    -    -    -   0   0    -    -    -   0   -   0    -
+    Total      25:00    3  1-2  1-1  0-0   0   0    0    0    0   0   1   0   -3
+
+    Lineup         Min  Off  Def  Scored  Allowed   ORtg   DRtg     Net
+    23 5 44 8 12  3:00    1    2       0        4    0.0  200.0  -200.0
+    23 5 7 10 44  2:00    1    1       3        2  300.0  200.0  +100.0
+    Total         5:00    2    3       3        6  150.0  200.0   -50.0
+
+    """
+  codes = "@10:00 @9:00 12/4 j32 11+2 @8:00 4/12 7+3 8/7 12/10 44f11x2 + 12/32 + 32/12 8m2 r4 @8:00 12/11 12+2 @5:00"
+  with_tool(() => {
+    expect run_command("--only box", input: "{two_twelves}q1 {codes}\n")
+      == CommandResult { stdout: expected }
+  })
+}
+
+test "a named file may have any capitals, spacing and line breaks" with scenarios {
+  file = "VISITORS Night  Owls\r\n0\r\n5\r\n6\r\n7\r\n8\r\n"
+    + "home Hawks #late\r\n0\r\n00 Bo  Lee\r\n1\r\n2\r\n3\r\n"
+    + "Q1 @10:00 00M2 rv0 # kicked out\r+3a5\r\nq2 q3 5f0x2 + @0:09.0"
+  expected = """
+    home Hawks
+    0
+    00 Bo Lee
+    1
+    2
+    3
+
+    visitors Night Owls
+    0
+    5
+    6
+    7
+    8
+
+    q1
+    @10:00 h00m2 rv0  # possession 1, Hawks
+    v0+3av5  # possession 2, Night Owls
+
+    q2
+
+    q3
+    v5fh0x2 h0+1  # possession 3, Hawks
+    @0:09
+
+    """
+  with_tool(() => {
+    scenarios.write_file("game.txt", file)
+    expect run_command("game.txt --only codes") == CommandResult { stdout: expected }
+  })
+}
+
+test "a comment doesn't make two teams' names differ" with scenarios {
+  expect_refusal(
+    "{two_twelves.replace("Owls", "Hawks # away")}q1 j32\n",
+    "line 9: both teams have the same name, \"Hawks\"",
+  )
+}
+
+test "a clock that goes up is named before a later line's number with #" with scenarios {
+  expect_refusal(
+    "{two_twelves}q1 @9:00 j32 @9:30\n11+2 #7+2\n",
+    "line 18, code 4 (@9:30): the clock was already down to 9:00 in this period",
+  )
+}
+
+test "a technical foul that could be on the visitors' bench keeps its award" with scenarios {
+  reason = "it could be either team, so write h12tfx2 for Hawks or vtfx2 for Owls"
+  expect_refusal("{two_twelves}q1 j32 12/4 12tfx2\n", "line 18, code 4 (12tfx2): {reason}")
+}
+
+test "a put-back can't be assisted by its shooter" with scenarios {
+  reason = "it needs two different players"
+  expect_refusal("{two_twelves}q1 j32 m2 r11 +2a11\n", "line 18, code 5 (+2a11): {reason}")
+}
