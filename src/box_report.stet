@@ -91,6 +91,7 @@ fn player_rows(
 ) -> List<List<Text>> {
   spec jerseys = roster.players.keys()
   spec fives = lineups.entry_list()
+  spec margin = lineups.values().sum(it => it.scored) - lineups.values().sum(it => it.allowed)
   proved require jerseys.sum(jersey => points.by_player.get(jersey) else 0) == points.score
   proved require every five, _ in lineups { is_drawn_from(five, roster) }
 
@@ -102,9 +103,8 @@ fn player_rows(
   }
 
   claim adds_up(result, 2, points.score)
-  claim result[1..result.size - 1].sum(row => number_in(row, 14))
-    == 5 * (lineups.values().sum(it => it.scored) - lineups.values().sum(it => it.allowed))
-  claim number_in(result[result.size - 1], 14) == points.score - points.opponent_score
+  claim result[1..result.size - 1].sum(row => number_in(row, 14)) == 5 * margin
+  claim number_in(result[result.size - 1], 14) == margin
   claim shows_time(result[result.size - 1], 5 * lineups.values().sum(it => it.tenths))
 
   proof lineup_stats.roster_has_each_lineup_five_times(fives, roster)
@@ -121,7 +121,7 @@ fn player_rows(
   prove total_tenths == jerseys.sum(jersey => time_of_player(fives, jersey))
   prove total_tenths == 5 * lineups.values().sum(it => it.tenths)
   rows.push(team_row(tallies))
-  total = OnCourt { tenths: total_tenths, margin: points.score - points.opponent_score }
+  total = OnCourt { tenths: total_tenths, margin: sum_of(lineups.values()).margin() }
   rows.push(player_row("Total", total, points.score, count_cells(stat => tallies.total(stat))))
   rows
 }

@@ -563,7 +563,7 @@ fn Court.apply(edit self, play: Play) {
     @offense = possession.side
   }
 
-  if play.event is not :substitution(_) | :new_lineup(_) { @ball_winner = play.ball_winner() }
+  if not play.event.is_lineup_change() { @ball_winner = play.ball_winner() }
 
   side = play.side
   match play.event {

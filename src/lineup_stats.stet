@@ -15,6 +15,8 @@ pub data LineupStats {
   allowed: Int = 0,
 }
 
+pub fn LineupStats.margin(self) -> Int { @scored - @allowed }
+
 spec fn stats_of(lineups: Map<Lineup, LineupStats>, five: Lineup) -> LineupStats {
   lineups.get(five) else LineupStats {}
 }
@@ -60,7 +62,23 @@ spec fn has_possessions_of(
     }
 }
 
-// The lineups are in the order that they were first credited with time or a play.
+// For the points part. This counts only points, so the lineups are those that were credited with a
+// play, in the order that they first were.
+pub fn points_by_lineup(plays: [Play], side: Side) -> Map<Lineup, LineupStats> {
+  claim has_points_of(result, plays, side)
+
+  var lineups = Map<Lineup, LineupStats>()
+  for at, play in plays {
+    invariant has_points_of(lineups, plays[..at], side)
+
+    add_play(edit lineups, play, side)
+  }
+
+  lineups
+}
+
+// For the box score. The lineups are those that were credited with time or a play, in the order
+// that they first were.
 pub fn by_lineup(game: Game, plays: [Play], side: Side) -> Map<Lineup, LineupStats> {
   proved require plays == plays_in(game.periods)
   claim every five, _ in result { is_drawn_from(five, game.rosters().of(side)) }
@@ -146,18 +164,23 @@ fn add_entry(edit lineups: Map<Lineup, LineupStats>, entry: Entry, side: Side) {
 
   match entry {
     :stint(stint) => add(edit lineups, stint.lineups.of(side), LineupStats { tenths: stint.tenths })
-    :clock(_) | :play(Play { event: :substitution(_) | :new_lineup(_), .. }) => {}
-    :play(play) => {
-      points: Int = if play.basket() is some(basket) { basket.points } else { 0 }
-      more = if play.side == side {
-        LineupStats { scored: points }
-      } else {
-        LineupStats { allowed: points }
-      }
-
-      add(edit lineups, play.lineups.of(side), more)
-    }
+    :play(play) => add_play(edit lineups, play, side)
+    :clock(_) => {}
   }
+}
+
+fn add_play(edit lineups: Map<Lineup, LineupStats>, play: Play, side: Side) {
+  // The five in between two substitutions in a row never played together.
+  if play.event.is_lineup_change() { return }
+
+  points: Int = if play.basket() is some(basket) { basket.points } else { 0 }
+  more = if play.side == side {
+    LineupStats { scored: points }
+  } else {
+    LineupStats { allowed: points }
+  }
+
+  add(edit lineups, play.lineups.of(side), more)
 }
 
 spec fn is_sum(total: LineupStats, a: LineupStats, b: LineupStats) -> Bool {
@@ -302,7 +325,7 @@ pub fn on_court(lineups: Map<Lineup, LineupStats>, jersey: Jersey) -> OnCourt {
   for five, stats in lineups {
     if five.has(jersey) {
       total.tenths += stats.tenths
-      total.margin += stats.scored - stats.allowed
+      total.margin += stats.margin()
     }
   }
 

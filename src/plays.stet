@@ -19,6 +19,8 @@ pub type Event =
   | substitution(Substitution)
   | new_lineup(Lineup)
 
+pub fn Event.is_lineup_change(self) -> Bool { self is :substitution(_) | :new_lineup(_) }
+
 // The same kind of play, with the same players, value, outcome and award. Only a shooter and a
 // fouled player may be filled in, and only if the code left them out. An & is kept, except with x1.
 pub spec fn Event.is_as_typed(self, typed: Action) -> Bool {

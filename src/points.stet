@@ -1,20 +1,13 @@
-// Adds up one team's points, by player and by lineup.
-import ./plays { Play }
-import ./teams { Both, Jersey, Lineup, Roster, Side }
+// Adds up one team's points by player. Its lineups' points are in lineup_stats.stet.
+import ./plays { Basket, Play }
+import ./teams { Both, Jersey, Roster, Side }
 
 pub type TeamPoints {
   pub readonly score: Int = 0,
-  pub readonly opponent_score: Int = 0,
   pub readonly by_player: Map<Jersey, Int> = Map(),
-  // These two have the same lineups, in the order that they first played.
-  pub readonly scored: Map<Lineup, Int> = Map(),
-  pub readonly allowed: Map<Lineup, Int> = Map(),
 }
-  // Player points and lineup points each add up to the team's score.
+  // Player points add up to the team's score.
   claim @by_player.values().sum() == @score
-  claim @scored.values().sum() == @score
-  claim @allowed.values().sum() == @opponent_score
-  claim @scored.keys() == @allowed.keys()
 
 // What a play is worth to a team by the rules of basketball, stated apart from `Play.basket`.
 pub spec fn worth(play: Play, side: Side) -> Int {
@@ -55,50 +48,22 @@ pub proof fn roster_has_every_point(plays: [Play], side: Side, rosters: Both<Ros
 }
 
 pub fn TeamPoints.of(plays: [Play], side: Side) -> TeamPoints {
-  // So what one team allows is what the other scores.
   claim result.score == score_of(plays, side)
-  claim result.opponent_score == score_of(plays, side.other())
 
-  // No point goes to the wrong player or the wrong five.
+  // No point goes to the wrong player.
   claim every jersey: Jersey {
     (result.by_player.get(jersey) else 0) == points_of_player(plays, side, jersey)
   }
 
-  claim every five: Lineup {
-    (result.scored.get(five) else 0)
-      == plays.sum(play => if play.lineups.of(side) == five { worth(play, side) } else { 0 })
-  }
-
-  claim every five: Lineup {
-    (result.allowed.get(five) else 0) == plays.sum(play => if play.lineups.of(side) == five {
-      worth(play, side.other())
-    } else {
-      0
-    })
-  }
-
   var points = TeamPoints {}
-  for play in plays { points.add(play, side) }
+  for play in plays {
+    if play.side == side and play.basket() is some(basket) { points.add(basket) }
+  }
+
   points
 }
 
-fn TeamPoints.add(edit self, play: Play, side: Side) {
-  // The five in between two substitutions in a row never played together.
-  if play.event is :substitution(_) | :new_lineup(_) { return }
-
-  var scored = 0, allowed = 0
-  if play.basket() is some(basket) {
-    if play.side == side {
-      scored = basket.points
-      @by_player.get_or_insert(basket.scorer, 0) += scored
-    } else {
-      allowed = basket.points
-    }
-  }
-
-  lineup = play.lineups.of(side)
-  @scored.get_or_insert(lineup, 0) += scored
-  @allowed.get_or_insert(lineup, 0) += allowed
-  @score += scored
-  @opponent_score += allowed
+fn TeamPoints.add(edit self, basket: Basket) {
+  @by_player.get_or_insert(basket.scorer, 0) += basket.points
+  @score += basket.points
 }

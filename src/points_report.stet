@@ -1,9 +1,10 @@
 // The tables of each team's points, by player and by lineup.
 import unicode
 import ./game { Game, plays_in }
+import ./lineup_stats { LineupStats, points_by_lineup, sum_of }
 import ./plays { Play }
 import ./points { TeamPoints, points_of_player, roster_has_every_point, score_of }
-import ./teams { Both, Roster, Side }
+import ./teams { Both, Lineup, Roster, Side }
 
 pub fn report(game: Game) -> Text {
   // Each team has its tables, which are of the whole game.
@@ -35,8 +36,9 @@ fn team_report(plays: [Play], side: Side, rosters: Both<Roster>) -> Text {
     adds_up(rows, 1, score_of(plays, side)) and adds_up(rows, 2, score_of(plays, side.other()))
   }
 
-  // Both tables are made, from this team's points and roster.
+  // Both tables are made, from this team's points, lineups and roster.
   claim before TeamPoints.of(counted, team) { counted == plays and team == side }
+  claim before points_by_lineup(counted, team) { counted == plays and team == side }
   claim player_rows called and lineup_rows called
   claim before player_rows(shown, listed) {
     last TeamPoints.of returned counted
@@ -45,7 +47,7 @@ fn team_report(plays: [Play], side: Side, rosters: Both<Roster>) -> Text {
   }
 
   claim before lineup_rows(shown, listed) {
-    last TeamPoints.of returned counted
+    last points_by_lineup returned counted
       and identical(shown, counted)
       and identical(listed, rosters.of(side))
   }
@@ -53,9 +55,10 @@ fn team_report(plays: [Play], side: Side, rosters: Both<Roster>) -> Text {
   roster = rosters.of(side)
   points = TeamPoints.of(plays, side)
   proof roster_has_every_point(plays, side, rosters)
-  players = unicode.format_table(player_rows(points, roster), [:left, :right])
-  lineups = unicode.format_table(lineup_rows(points, roster), [:left, :right, :right, :right])
-  "{heading(plays, side, roster, points.score)}\n\n{players}\n{lineups}"
+  lineups = points_by_lineup(plays, side)
+  player_table = unicode.format_table(player_rows(points, roster), [:left, :right])
+  lineup_table = unicode.format_table(lineup_rows(lineups, roster), [:left, :right, :right, :right])
+  "{heading(plays, side, roster, points.score)}\n\n{player_table}\n{lineup_table}"
 }
 
 pub fn heading(plays: [Play], side: Side, roster: Roster, score: Int) -> Text {
@@ -86,32 +89,32 @@ fn player_rows(points: TeamPoints, roster: Roster) -> List<List<Text>> {
   rows
 }
 
-fn lineup_rows(points: TeamPoints, roster: Roster) -> List<List<Text>> {
-  claim adds_up(result, 1, points.score) and adds_up(result, 2, points.opponent_score)
+fn lineup_rows(lineups: Map<Lineup, LineupStats>, roster: Roster) -> List<List<Text>> {
+  claim adds_up(result, 1, lineups.values().sum(it => it.scored))
+  claim adds_up(result, 2, lineups.values().sum(it => it.allowed))
 
   // Each five that played has a row, with its own points.
-  spec fives = points.scored.keys()
-  claim result.size == fives.size + 2 and every index, five in fives {
-    number_in(result[index + 1], 1) == points.scored.get(five)
-      and number_in(result[index + 1], 2) == points.allowed.get(five)
+  claim result.size == lineups.size + 2 and every index, stats in lineups.values() {
+    number_in(result[index + 1], 1) == stats.scored
+      and number_in(result[index + 1], 2) == stats.allowed
   }
 
   var rows: List<List<Text>> = [["Lineup", "Scored", "Allowed", "+/-"]]
-  for lineup, scored in points.scored {
-    allowed = points.allowed.get(lineup) else panic("both maps have the same lineups")
-    rows.push(lineup_row(roster.in_listed_order(lineup).join(" "), scored, allowed))
+  for five, stats in lineups {
+    rows.push(lineup_row(roster.in_listed_order(five).join(" "), stats))
   }
 
-  rows.push(lineup_row("Total", points.score, points.opponent_score))
-  prove rows[1..rows.size - 1].map(row => number_in(row, 1)) == points.scored.values()
-  prove rows[1..rows.size - 1].map(row => number_in(row, 2)) == points.allowed.values()
+  rows.push(lineup_row("Total", sum_of(lineups.values())))
+  spec body = rows[1..rows.size - 1]
+  prove body.map(row => number_in(row, 1)) == lineups.values().map(it => it.scored)
+  prove body.map(row => number_in(row, 2)) == lineups.values().map(it => it.allowed)
   rows
 }
 
-fn lineup_row(label: Str, scored: Int, allowed: Int) -> List<Text> {
-  claim number_in(result, 1) == scored and number_in(result, 2) == allowed
+fn lineup_row(label: Str, stats: LineupStats) -> List<Text> {
+  claim number_in(result, 1) == stats.scored and number_in(result, 2) == stats.allowed
 
-  [label, "{scored}", "{allowed}", margin_text(scored - allowed)]
+  [label, "{stats.scored}", "{stats.allowed}", margin_text(stats.margin())]
 }
 
 pub fn margin_text(margin: Int) -> Text {
