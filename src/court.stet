@@ -7,6 +7,7 @@ part rules
 import ./codes { Action, Code, Outcome, Substitution }
 import ./fouls { Award, Foul, Trip }
 import ./plays { Event, FreeThrow, Play, Possession, Rebound, Shot }
+import ./refusals { Objection, Refusal }
 import ./teams { Both, Jersey, Lineup, Player, Roster, Side, are_drawn_from, is_drawn_from }
 
 pub type Ball =
@@ -83,30 +84,6 @@ pub fn Court.start_period(edit self) {
   @ball_winner = none
   @offense = none
 }
-
-// Why one team can't have made a play.
-pub type Objection =
-  | not_on_court(Side, Jersey)
-  | already_on_court(Side, Jersey)
-  | not_on_roster(Side, Jersey)
-  | has_ball(Side)
-  | foul_by_offense(Side)
-  | rebound_due
-  | nothing_to_rebound
-  | free_throw_due(Side)
-  | no_free_throw_due
-  | wrong_shooter(Side, expected: Jersey)
-  | unknown_shooter
-  | no_ball_winner
-  | ball_winner_left(Player)
-  | own_assist
-  | no_basket_for_one_shot
-  | no_score_for_ampersand
-
-pub type Refusal =
-  | impossible(Objection)  // the code names its team, which can't have made the play
-  | fits_neither(Both<Objection>)
-  | fits_both(Both<Play>)
 
 // Works out whose play this is, and moves the game on.
 pub fn Court.play(edit self, code: Code) -> Play {

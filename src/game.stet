@@ -1,8 +1,9 @@
 // Reads a game file: the rosters, and then the codes and marks of each period.
 import ./codes
-import ./court { Court, Objection, Refusal, got_ball_in }
+import ./court { Court, got_ball_in }
 import ./marks { Mark, TimeLeft }
 import ./plays { Play, Possession }
+import ./refusals { Refusal }
 import ./rosters { RosterReader }
 import ./teams { Both, Lineup, Player, Roster, are_drawn_from }
 
@@ -194,8 +195,7 @@ fn read_periods(take rosters: Both<Roster>, lines: [Str], first_period: Size) ->
         reason = match e {
           codes.CodeError(error) => "{error.message}"
           marks.MarkError(error) => error.message()
-          Refusal(refusal) =>
-            refusal_message(refusal, game.rosters()) + ampersand_advice(game.court, word)
+          Refusal(refusal) => refusal.message(game.rosters()) + ampersand_advice(game.court, word)
         }
 
         fail Mistake { message: "line {line_index + 1}, code {word_index + 1} ({word}): {reason}" }
@@ -384,47 +384,9 @@ fn record(edit periods: List<Period>, take entry: Entry) {
   period.entries.push(entry)
 }
 
-fn refusal_message(refusal: Refusal, rosters: Both<Roster>) -> Text {
-  match refusal {
-    :impossible(objection) => objection_message(objection, rosters)
-    :fits_neither(Both { home, visitors }) if home == visitors => objection_message(home, rosters)
-    :fits_neither(Both { home, visitors }) =>
-      "{objection_message(home, rosters)}, and {objection_message(visitors, rosters)}"
-    :fits_both(Both { home, visitors }) => {
-      home_code = "{home.explicit_code()} for {rosters.home.name}"
-      visitors_code = "{visitors.explicit_code()} for {rosters.visitors.name}"
-      "it could be either team, so write {home_code} or {visitors_code}"
-    }
-  }
-}
-
 // This is empty unless a forgotten & could be all that's wrong with the word.
 fn ampersand_advice(state: Court, word: Str) -> Text {
   offered = "&{word}"
   code = codes.parse(offered) catch _ { return "" }
   if state.would_accept(code) { "; if it came with the score, write {offered}" } else { "" }
-}
-
-fn objection_message(objection: Objection, rosters: Both<Roster>) -> Text {
-  match objection {
-    :not_on_court(side, jersey) => "{jersey} isn't on court for {rosters.of(side).name}"
-    :already_on_court(side, jersey) => "{jersey} is already on court for {rosters.of(side).name}"
-    :not_on_roster(side, jersey) => "{jersey} isn't on the roster of {rosters.of(side).name}"
-    :has_ball(side) => "the ball is with {rosters.of(side).name}"
-    :foul_by_offense(side) =>
-      "the ball is with {rosters.of(side).name}, so their foul is an offensive one, as in 5of"
-    :rebound_due => "the last miss has no rebound yet"
-    :nothing_to_rebound => "there's no miss to rebound"
-    :free_throw_due(side) => "a free throw is due for {rosters.of(side).name}"
-    :no_free_throw_due => "no free throw is due"
-    :wrong_shooter(side, expected) => "{rosters.of(side).player_label(expected)} is at the line"
-    :unknown_shooter => "the shooter's number is needed, as in 23+1"
-    :no_ball_winner => "the shooter's number is needed, as in 23+2"
-    :ball_winner_left(Player { side, jersey }) =>
-      "{jersey} isn't on court for {rosters.of(side).name}, so the shooter's number is needed"
-        + "; if the shot was {jersey}'s, put it before the lineup change"
-    :own_assist => codes.CodeError.same_player_twice.message
-    :no_basket_for_one_shot => "a foul gives one free throw only just after the other team's basket"
-    :no_score_for_ampersand => "a foul takes & only just after the other team's score"
-  }
 }
