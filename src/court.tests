@@ -1,8 +1,8 @@
 import ./codes
-import ./game
+import ./game_file
 import ./samples { sample_rosters }
 
-fn new_court() -> Court { Court(game.read(sample_rosters).rosters()) }
+fn new_court() -> Court { Court(game_file.read(sample_rosters).rosters()) }
 
 fn lineup(numbers: Str) -> Lineup {
   Lineup.of(numbers.words().map(word => "{word}")) else panic("a test lists five numbers")

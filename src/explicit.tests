@@ -1,4 +1,4 @@
-import ./game
+import ./game_file
 import ./samples { expect_round_trip, sample_rosters }
 
 const every_kind_of_code = """
@@ -7,7 +7,7 @@ const every_kind_of_code = """
   """
 
 test "each possession has a line, and each number has its team" {
-  text = report(game.read(sample_rosters + every_kind_of_code))
+  text = report(game_file.read(sample_rosters + every_kind_of_code))
   expect text.starts_with("home Hawks\n23 Okafor\n")
   expect text.cut_text("30 Weber\n\n").1 == """
     q1
@@ -27,7 +27,7 @@ test "each possession has a line, and each number has its team" {
 }
 
 test "the explicit codes read back as the same game" {
-  expect_round_trip(game.read(sample_rosters + every_kind_of_code))
+  expect_round_trip(game_file.read(sample_rosters + every_kind_of_code))
 }
 
 // Changes one byte of a valid game, or cuts the game short there.
@@ -35,6 +35,6 @@ test "a damaged game is refused, or else reads back the same" (position: u16, ne
   var input = concat([sample_rosters, every_kind_of_code])
   index = Int(position) % input.size
   if new_byte is some(byte) { input[index] = byte } else { input.truncate(index) }
-  damaged = game.read(input.utf8_lossy()) catch _ { return }
+  damaged = game_file.read(input.utf8_lossy()) catch _ { return }
   expect_round_trip(damaged)
 }

@@ -1,10 +1,8 @@
-// Reads a game file: the rosters, and then the codes and marks of each period.
-import ./codes
+// The record of a game: each period's plays, marks and stints, which are added a word at a time.
+import ./codes { Code }
 import ./court { Court, got_ball_in }
 import ./marks { Mark, TimeLeft }
 import ./plays { Play, Possession }
-import ./refusals { Refusal }
-import ./rosters { RosterReader }
 import ./teams { Both, Lineup, Player, Roster, are_drawn_from }
 
 pub data Period { entries: List<Entry> = [] }
@@ -88,20 +86,9 @@ pub spec fn time_covered(periods: [Period]) -> Int {
 }
 
 // Every word that isn't a clock mark or a period's is a code.
-spec fn is_code(word: [u8]) -> Bool { not marks.begins_like_a_mark(word) }
+pub spec fn is_code(word: [u8]) -> Bool { not marks.begins_like_a_mark(word) }
 
-spec fn words_in(lines: [Str]) -> List<List<u8>> {
-  lines.flat_map(line => line.bytes.cut('#').0.word_list())
-}
-
-spec fn codes_in(lines: [Str]) -> List<List<u8>> {
-  lines.flat_map(line => line.bytes.cut('#').0.word_list().filter(word => is_code(word)))
-}
-
-// What would be this line's comment begins with a digit.
-spec fn hides_number(line: [u8]) -> Bool { line.cut('#').1 is some(['0'..='9', ..]) }
-
-spec fn is_read_from(play: Play, word: [u8]) -> Bool {
+pub spec fn is_read_from(play: Play, word: [u8]) -> Bool {
   word.size <= Size.max_items()
     and is_utf8(word)
     and codes.parse(word) returns code
@@ -109,153 +96,11 @@ spec fn is_read_from(play: Play, word: [u8]) -> Bool {
     and play.event.is_as_typed(code.action)
 }
 
-// There's one play for each code, in the same order.
-spec fn are_read_from(plays: [Play], words: [List<u8>]) -> Bool {
-  plays.size == words.size and every index, play in plays { is_read_from(play, words[index]) }
-}
-
-// The first mistake in a file. The message begins with where it is.
-pub data Mistake { message: Text }
-
-pub fn read(text: Str) -> Game {
-  spec all_lines = with_lf_endings(text).lines()
-  spec start = all_lines.find_where(line => starts_period(line)) else all_lines.size
-
-  // No play is dropped, repeated, made up or moved.
-  claim if succeeds {
-    are_read_from(plays_in(result.periods), codes_in(all_lines[start..]))
-  }
-
-  // A number written with # is never passed over as a comment.
-  claim if succeeds {
-    every line in all_lines { not hides_number(line) }
-  }
-
-  // The game is the one that those lines give, and only they or the rosters can be refused.
-  claim before read_periods(_, given, first) { given == all_lines and first == start }
-  claim if succeeds { last read_periods returned game and identical(result, game) }
-  claim if fails { read_rosters failed _ or read_periods failed _ }
-
-  plain = with_lf_endings(text)
-  lines = plain.lines()
-  first_period = lines.find_where(line => starts_period(line)) else lines.size
-  read_periods(read_rosters(lines[..first_period]), lines, first_period)
-}
-
-// The game is as the latest word left it, or is new if there's been none.
-spec fn is_up_to_date(game: Game) -> Bool {
-  if Game.add called {
-    last Game.add(added_to, _) returned _ and identical(game, added_to)
-  } else {
-    last Game.new returned fresh and identical(game, fresh)
-  }
-}
-
-fn read_periods(take rosters: Both<Roster>, lines: [Str], first_period: Size) -> Game {
-  require first_period <= lines.size
-  claim if succeeds {
-    are_read_from(plays_in(result.periods), codes_in(lines[first_period..]))
-  }
-
-  // Every word is added in turn, marks included, until one is refused.
-  spec all_words = words_in(lines[first_period..])
-  claim before Game.add(_, word) { all_words.get(Game.add.calls.size) == word.bytes }
-  claim if succeeds { Game.add.calls.size == all_words.size }
-
-  // The only other thing that stops it is a number written with #, which always does.
-  claim if succeeds {
-    every line in lines[first_period..] { not hides_number(line) }
-  }
-
-  claim if fails {
-    Game.add failed _ or any line in lines[first_period..] { hides_number(line) }
-  }
-
-  // Nothing else changes the game.
-  claim before Game.add(added_to, _) { is_up_to_date(added_to) }
-  claim if succeeds { is_up_to_date(result) }
-
-  var game = Game(rosters)
-  for line_index in first_period..lines.size {
-    invariant are_read_from(plays_in(game.periods), codes_in(lines[first_period..line_index]))
-    invariant is_up_to_date(game)
-    invariant Game.add.calls.size == words_in(lines[first_period..line_index]).size
-
-    check_comment(lines[line_index], line_index + 1)
-    spec words = lines[line_index].bytes.cut('#').0.word_list()
-    for word_index, word in words_of(lines[line_index]) {
-      invariant are_read_from(
-        plays_in(game.periods),
-        codes_in(lines[first_period..line_index]) + words[..word_index].filter(it => is_code(it)),
-      )
-      invariant is_up_to_date(game)
-      invariant Game.add.calls.size == words_in(lines[first_period..line_index]).size + word_index
-
-      game.add(word) catch e {
-        reason = match e {
-          codes.CodeError(error) => "{error.message}"
-          marks.MarkError(error) => error.message()
-          Refusal(refusal) => refusal.message(game.rosters()) + ampersand_advice(game.court, word)
-        }
-
-        fail Mistake { message: "line {line_index + 1}, code {word_index + 1} ({word}): {reason}" }
-      }
-    }
-  }
-
-  game
-}
-
-// `lines` only splits at LF, so a comment or a name would run on past any other line break.
-fn with_lf_endings(text: Str) -> Text {
-  var plain = text.replace("\r\n", "\n")
-  for ending in ["\r", "\u{b}", "\u{c}", "\u{85}", "\u{2028}", "\u{2029}"] {
-    plain = plain.replace(ending, "\n")
-  }
-
-  plain
-}
-
-// A comment runs from # to the end of its line.
-fn words_of(line: Str) -> List<Str> {
-  claim result.map(word => word.bytes) == line.bytes.cut('#').0.word_list()
-
-  line.cut('#').0.words().list()
-}
-
-// The account writes numbers as #23, so one that's typed that way isn't meant as a comment.
-fn check_comment(line: Str, line_number: Int) {
-  claim fails == hides_number(line)
-
-  if line.cut('#').1?.get(0) is some(first) and first.is_digit() {
-    reason = "write the number without #, or put a space after # for a comment"
-    fail Mistake { message: "line {line_number}: {reason}" }
-  }
-}
-
-fn starts_period(line: Str) -> Bool {
-  words_of(line).first() is some(word) and marks.period_number(word) is not none
-}
-
-fn read_rosters(lines: [Str]) -> Both<Roster> {
-  claim if succeeds {
-    every line in lines { not hides_number(line) }
-  }
-
-  var reader = RosterReader()
-  for index, line in lines {
-    check_comment(line, index + 1)
-    reader.add_line(words_of(line)) catch e {
-      fail Mistake { message: "line {index + 1}: {e.message()}" }
-    }
-  }
-
-  reader.finish() catch e { fail Mistake { message: e.message() } }
-}
-
-fn Game.new(take rosters: Both<Roster>) -> Game { Game { periods: [], court: Court(rosters) } }
+pub fn Game.new(take rosters: Both<Roster>) -> Game { Game { periods: [], court: Court(rosters) } }
 
 pub fn Game.rosters(self) -> read Both<Roster> { @court.rosters }
+
+pub fn Game.would_accept(self, code: Code) -> Bool { @court.would_accept(code) }
 
 pub fn Game.plays(self) -> List<Play> {
   claim result == plays_in(@periods)
@@ -269,7 +114,7 @@ fn Entry.as_play(self) -> Play? {
   if self is :play(play) { play } else { none }
 }
 
-fn Game.add(edit self, word: Str) {
+pub fn Game.add(edit self, word: Str) {
   // A code adds its play to the end of the game, and a mark adds none.
   spec before = plays_in(old @periods)
   claim if succeeds and not is_code(word) { plays_in(@periods) == before }
@@ -382,11 +227,4 @@ fn record(edit periods: List<Period>, take entry: Entry) {
 
   edit period = periods.last() else panic("the first word after the rosters starts a period")
   period.entries.push(entry)
-}
-
-// This is empty unless a forgotten & could be all that's wrong with the word.
-fn ampersand_advice(state: Court, word: Str) -> Text {
-  offered = "&{word}"
-  code = codes.parse(offered) catch _ { return "" }
-  if state.would_accept(code) { "; if it came with the score, write {offered}" } else { "" }
 }

@@ -4,8 +4,8 @@ import ./samples { sample_rosters }
 
 // Runs a test's commands on a machine that has a short game in the file "game".
 fn with_tool(scene: fn()) {
-  game_file = "{sample_rosters}q1 @10:00 jh 23m3 rh11 @9:41 11+2a4\nq2 5+3\n"
-  scenarios.run(main, autostart: false, files: [("game", game_file)], scene)
+  game_text = "{sample_rosters}q1 @10:00 jh 23m3 rh11 @9:41 11+2a4\nq2 5+3\n"
+  scenarios.run(main, autostart: false, files: [("game", game_text)], scene)
 }
 
 const expected_plays = """

@@ -2,6 +2,7 @@
 import ./box_report
 import ./explicit
 import ./game { Game }
+import ./game_file
 import ./narrative
 import ./points_report
 
@@ -30,7 +31,7 @@ pub const sample_rosters = """
 // The explicit codes, read back in, give the same game.
 pub fn expect_round_trip(original: Game) {
   codes = explicit.report(original)
-  again = game.read(codes)
+  again = game_file.read(codes)
   expect again.periods == original.periods
   expect explicit.report(again) == codes
   expect narrative.report(again) == narrative.report(original)

@@ -3,7 +3,7 @@
 import random
 import ./box_report
 import ./explicit
-import ./game
+import ./game_file
 import ./narrative
 import ./points_report
 
@@ -586,12 +586,12 @@ fn words_without_comments(text: Str) -> Text {
 test "the shortest codes expand to what really happened" (seed: u64) {
   played = simulate_game(seed)
   header = "home T0\n{rosters[0].join("\n")}\nvisitors T1\n{rosters[1].join("\n")}\n"
-  account = game.read(header + played.typed.join(" "))
+  account = game_file.read(header + played.typed.join(" "))
 
   codes = explicit.report(account)
   expect words_without_comments(codes)
     == words_without_comments(header + played.spelled_out.join(" "))
-  expect game.read(codes).periods == account.periods
+  expect game_file.read(codes).periods == account.periods
 
   possessions = codes.lines().filter_map(line => line.cut('#').1.map(comment => "{comment}"))
   expect possessions
