@@ -7,24 +7,20 @@ import ./refusals { Refusal }
 import ./rosters { RosterReader }
 import ./teams { Both, Roster }
 
-spec fn words_in(lines: [Str]) -> List<List<u8>> {
-  lines.flat_map(line => line.bytes.cut('#').0.word_list())
+// The first mistake in a file, and where it is. Indexes count from 0.
+pub data Mistake {
+  reason: Text,
+  line_index: Int? = none,  // none if a roster is missing or short
+  word: Word? = none,       // none unless a code or a mark is at fault
 }
 
-spec fn codes_in(lines: [Str]) -> List<List<u8>> {
-  lines.flat_map(line => line.bytes.cut('#').0.word_list().filter(word => is_code(word)))
+pub data Word { index: Int, text: Text }
+
+pub fn Mistake.message(self) -> Text {
+  line_index = @line_index else return @reason
+  code = @word.map(word => ", code {word.index + 1} ({word.text})") else ""
+  "line {line_index + 1}{code}: {@reason}"
 }
-
-// What would be this line's comment begins with a digit.
-spec fn hides_number(line: [u8]) -> Bool { line.cut('#').1 is some(['0'..='9', ..]) }
-
-// There's one play for each code, in the same order.
-spec fn are_read_from(plays: [Play], words: [List<u8>]) -> Bool {
-  plays.size == words.size and every index, play in plays { is_read_from(play, words[index]) }
-}
-
-// The first mistake in a file. The message begins with where it is.
-pub data Mistake { message: Text }
 
 pub fn read(text: Str) -> Game {
   spec all_lines = with_lf_endings(text).lines()
@@ -51,13 +47,18 @@ pub fn read(text: Str) -> Game {
   read_periods(read_rosters(lines[..first_period]), lines, first_period)
 }
 
-// The game is as the latest word left it, or is new if there's been none.
-spec fn is_up_to_date(game: Game) -> Bool {
-  if Game.add called {
-    last Game.add(added_to, _) returned _ and identical(game, added_to)
-  } else {
-    last Game.new returned fresh and identical(game, fresh)
+fn read_rosters(lines: [Str]) -> Both<Roster> {
+  claim if succeeds {
+    every line in lines { not hides_number(line) }
   }
+
+  var reader = RosterReader()
+  for line_index, line in lines {
+    words = read_words(line, line_index)
+    reader.add_line(words) catch e { fail Mistake { reason: e.message(), line_index } }
+  }
+
+  reader.finish() catch e { fail Mistake { reason: e.message() } }
 }
 
 fn read_periods(take rosters: Both<Roster>, lines: [Str], first_period: Size) -> Game {
@@ -90,9 +91,8 @@ fn read_periods(take rosters: Both<Roster>, lines: [Str], first_period: Size) ->
     invariant is_up_to_date(game)
     invariant Game.add.calls.size == words_in(lines[first_period..line_index]).size
 
-    check_comment(lines[line_index], line_index + 1)
     spec words = lines[line_index].bytes.cut('#').0.word_list()
-    for word_index, word in words_of(lines[line_index]) {
+    for word_index, word in read_words(lines[line_index], line_index) {
       invariant are_read_from(
         plays_in(game.periods),
         codes_in(lines[first_period..line_index]) + words[..word_index].filter(it => is_code(it)),
@@ -100,20 +100,34 @@ fn read_periods(take rosters: Both<Roster>, lines: [Str], first_period: Size) ->
       invariant is_up_to_date(game)
       invariant Game.add.calls.size == words_in(lines[first_period..line_index]).size + word_index
 
-      game.add(word) catch e {
-        reason = match e {
-          codes.CodeError(error) => "{error.message}"
-          marks.MarkError(error) => error.message()
-          Refusal(refusal) => refusal.message(game.rosters()) + ampersand_advice(game, word)
-        }
-
-        fail Mistake { message: "line {line_index + 1}, code {word_index + 1} ({word}): {reason}" }
-      }
+      add_word(edit game, word, line_index, word_index)
     }
   }
 
   game
 }
+
+// If the word is refused, this fails with its place, the reason and any advice.
+fn add_word(edit game: Game, word: Str, line_index: Int, word_index: Int) {
+  game.add(word) catch e {
+    reason = match e {
+      codes.CodeError(error) => "{error.message}"
+      marks.MarkError(error) => error.message()
+      Refusal(refusal) => refusal.message(game.rosters()) + ampersand_advice(game, word)
+    }
+
+    fail Mistake { reason, line_index, word: Word { index: word_index, text: word } }
+  }
+}
+
+// This is empty unless a forgotten & could be all that's wrong with the word.
+fn ampersand_advice(game: Game, word: Str) -> Text {
+  offered = "&{word}"
+  code = codes.parse(offered) catch _ { return "" }
+  if game.would_accept(code) { "; if it came with the score, write {offered}" } else { "" }
+}
+
+// ---- Lines, words and comments ----
 
 // `lines` only splits at LF, so a comment or a name would run on past any other line break.
 fn with_lf_endings(text: Str) -> Text {
@@ -125,46 +139,51 @@ fn with_lf_endings(text: Str) -> Text {
   plain
 }
 
-// A comment runs from # to the end of its line.
-fn words_of(line: Str) -> List<Str> {
-  claim result.map(word => word.bytes) == line.bytes.cut('#').0.word_list()
-
-  line.cut('#').0.words().list()
-}
-
-// The account writes numbers as #23, so one that's typed that way isn't meant as a comment.
-fn check_comment(line: Str, line_number: Int) {
+// A comment runs from # to the end of its line. But the account writes numbers as #23, so one
+// that's typed that way isn't meant as a comment, and is refused.
+fn read_words(line: Str, line_index: Int) -> List<Str> {
   claim fails == hides_number(line)
-
-  if line.cut('#').1?.get(0) is some(first) and first.is_digit() {
-    reason = "write the number without #, or put a space after # for a comment"
-    fail Mistake { message: "line {line_number}: {reason}" }
-  }
-}
-
-fn starts_period(line: Str) -> Bool {
-  words_of(line).first() is some(word) and marks.period_number(word) is not none
-}
-
-fn read_rosters(lines: [Str]) -> Both<Roster> {
   claim if succeeds {
-    every line in lines { not hides_number(line) }
+    result.map(word => word.bytes) == line.bytes.cut('#').0.word_list()
   }
 
-  var reader = RosterReader()
-  for index, line in lines {
-    check_comment(line, index + 1)
-    reader.add_line(words_of(line)) catch e {
-      fail Mistake { message: "line {index + 1}: {e.message()}" }
-    }
+  (content, comment) = line.cut('#')
+  if comment?.get(0) is some(first) and first.is_digit() {
+    reason = "write the number without #, or put a space after # for a comment"
+    fail Mistake { reason, line_index }
   }
 
-  reader.finish() catch e { fail Mistake { message: e.message() } }
+  content.words().list()
 }
 
-// This is empty unless a forgotten & could be all that's wrong with the word.
-fn ampersand_advice(game: Game, word: Str) -> Text {
-  offered = "&{word}"
-  code = codes.parse(offered) catch _ { return "" }
-  if game.would_accept(code) { "; if it came with the score, write {offered}" } else { "" }
+// This only looks ahead, so it leaves any mistake on the line to be found in its turn.
+fn starts_period(line: Str) -> Bool {
+  line.cut('#').0.words().first() is some(word) and marks.period_number(word) is not none
+}
+
+// ---- What the claims above are written in ----
+
+spec fn words_in(lines: [Str]) -> List<List<u8>> {
+  lines.flat_map(line => line.bytes.cut('#').0.word_list())
+}
+
+spec fn codes_in(lines: [Str]) -> List<List<u8>> {
+  lines.flat_map(line => line.bytes.cut('#').0.word_list().filter(word => is_code(word)))
+}
+
+// What would be this line's comment begins with a digit.
+spec fn hides_number(line: [u8]) -> Bool { line.cut('#').1 is some(['0'..='9', ..]) }
+
+// There's one play for each code, in the same order.
+spec fn are_read_from(plays: [Play], words: [List<u8>]) -> Bool {
+  plays.size == words.size and every index, play in plays { is_read_from(play, words[index]) }
+}
+
+// The game is as the latest word left it, or is new if there's been none.
+spec fn is_up_to_date(game: Game) -> Bool {
+  if Game.add called {
+    last Game.add(added_to, _) returned _ and identical(game, added_to)
+  } else {
+    last Game.new returned fresh and identical(game, fresh)
+  }
 }

@@ -1,11 +1,14 @@
 import random
 import ./samples { expect_round_trip, sample_rosters }
 
-// Returns what's wrong with a game that has these codes, which start on line 17.
-fn mistake_in(text: Str) -> Text {
-  _ = read(sample_rosters + text) catch mistake { return mistake.message }
+// Returns what's wrong with a file.
+fn mistake_in_file(text: Str) -> Text {
+  _ = read(text) catch mistake { return mistake.message() }
   "no mistake"
 }
+
+// Returns what's wrong with a game that has these codes, which start on line 17.
+fn mistake_in(text: Str) -> Text { mistake_in_file(sample_rosters + text) }
 
 test "a mistake is reported with its place and its reason" {
   expect mistake_in("q1 jh\n23m3 r11")
@@ -16,7 +19,7 @@ test "a mistake is reported with its place and its reason" {
   expect mistake_in("q1 rh1") == "line 17, code 2 (rh1): there's no miss to rebound"
   expect mistake_in("q1 1+5") == "line 17, code 2 (1+5): a shot is worth 1, 2 or 3"
   expect mistake_in("4 Again") == "line 17: this team already has a number 4"
-  expect read("") fails Mistake { message: "there's no \"home\" roster" }
+  expect mistake_in_file("") == "there's no \"home\" roster"
 }
 
 // Returns why the last of these codes is refused.
@@ -135,7 +138,7 @@ test "a number written with # is named after any earlier line's mistake, and bef
     expect mistake_in(text) == "line 17: {hash_advice}"
   }
 
-  expect read("home A\n1\n2\n3\n4\n#5") fails Mistake { message: "line 6: {hash_advice}" }
+  expect mistake_in_file("home A\n1\n2\n3\n4\n#5") == "line 6: {hash_advice}"
 }
 
 test "a comment or a player's name ends at a lone carriage return" {
@@ -165,7 +168,7 @@ test "how a file's lines end changes neither its game nor its line numbers" (see
   }
 
   expect read(text) == read(plain)
-  expect read("{text}oops") fails Mistake { message: "line 24, code 1 (oops): this isn't a code" }
+  expect mistake_in_file("{text}oops") == "line 24, code 1 (oops): this isn't a code"
 }
 
 test "a file that runs on from any player's name is refused at that line" {
@@ -173,7 +176,7 @@ test "a file that runs on from any player's name is refused at that line" {
   (index, gap) = (each(1..16), each("", " ", "\t", ", ", "\u{a0}"))
   if lines[index].starts_with("visitors") { return }
   joined = lines[..=index].join("\n") + gap + lines[index + 1..].join(gap)
-  expect read(joined) fails Mistake { message } and message.starts_with("line {index + 1}: ")
+  expect mistake_in_file(joined).starts_with("line {index + 1}: ")
 }
 
 test "rosters alone are a game that hasn't started" { expect read(sample_rosters).periods == [] }

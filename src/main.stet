@@ -49,7 +49,7 @@ fn main() -> u8 {
   options = cli.read<Options>("courtside") catch e { return cli.report(e) }
   input = read_input(options) catch e { return report_error(2, "{e}") }
   text = input.utf8() else return report_error(1, "the input isn't UTF-8 text")
-  account = game_file.read(text) catch mistake { return report_error(1, mistake.message) }
+  account = game_file.read(text) catch mistake { return report_error(1, mistake.message()) }
   io.with_stdout(print => print(account_text(account, options.only))) catch e {
     return report_error(3, "the output is incomplete: {e.text()}")
   }
