@@ -314,44 +314,80 @@ pub fn Court.would_accept(self, code: Code) -> Bool {
 }
 
 fn Court.acting_side(self, code: Code) -> Side {
-  implied = if code.action is :shot(none, _, _) { @ball_winner?.side } else { none }
-  if (code.side else implied) is some(side) {
-    if @objection(side, code.action) is some(objection) { fail Refusal.impossible(objection) }
+  action = code.action
+  if @stated_side(code) is some(side) {
+    if @objection(side, action) is some(objection) { fail Refusal.impossible(objection) }
     return side
   }
 
-  match (@objection(:home, code.action), @objection(:visitors, code.action)) {
-    (none, some(_)) if @bench_technical(:visitors, code.action) is none => :home
-    (some(_), none) if @bench_technical(:home, code.action) is none => :visitors
+  side: Side = match (@objection(:home, action), @objection(:visitors, action)) {
+    (none, some(_)) => :home
+    (some(_), none) => :visitors
+    (none, none) => fail @either_team(Both { home: action, visitors: action })
     (some(home), some(visitors)) => fail Refusal.fits_neither(Both { home, visitors })
-    else => fail Refusal.fits_both(Both {
-      home: @expand(:home, @bench_technical(:home, code.action) else code.action),
-      visitors: @expand(:visitors, @bench_technical(:visitors, code.action) else code.action),
-    })
   }
+
+  // A player on the other team's bench can get a technical foul too, though it has to be written as
+  // the bench's.
+  if action is :foul(Foul { kind: :technical, by: some(jersey), award, .. })
+      and @sits_out(side.other(), jersey) {
+    var actions = Both { home: action, visitors: action }
+    actions.of(side.other()) = :foul(Foul { kind: :technical, by: none, on: none, award })
+    fail @either_team(actions)
+  }
+
+  side
 }
 
-// A player on the bench can get a technical foul too. If that's what this would be for this team,
-// returns it as the bench's, which is how it has to be written.
-fn Court.bench_technical(self, side: Side, action: Action) -> Action? {
-  :foul(Foul { kind: :technical, by: some(jersey), award, .. }) = action else return none
-  if @not_on_bench(side, jersey) is not none { return none }
-  :foul(Foul { kind: :technical, by: none, on: none, award })
+// A code gives its team by a letter, or by leaving a shot to the player who just got the ball.
+fn Court.stated_side(self, code: Code) -> Side? {
+  code.side else if code.action is :shot(none, _, _) { @ball_winner?.side } else { none }
+}
+
+// Offers the analyst the play that each team would have made.
+fn Court.either_team(self, actions: Both<Action>) -> Refusal {
+  proved require @could_make(:home, actions.home) and @could_make(:visitors, actions.visitors)
+
+  :fits_both(Both {
+    home: @expand(:home, actions.home),
+    visitors: @expand(:visitors, actions.visitors),
+  })
+}
+
+fn Court.sits_out(self, side: Side, jersey: Jersey) -> Bool {
+  @rosters.of(side).players.has(jersey) and not @lineups.of(side).has(jersey)
 }
 
 // Returns none if this team could have done this now.
 fn Court.objection(self, side: Side, action: Action) -> Objection? {
   claim (result is none) == @could_make(side, action)
 
-  if action is :shot(none, _, outcome) {
-    return @unnamed_shot_objection(side, outcome) else @player_objection(side, action)
-  }
-
   @player_objection(side, action) else @timing_objection(side, action)
 }
 
+fn Court.player_objection(self, side: Side, action: Action) -> Objection? {
+  match action {
+    :shot(shooter, _, outcome) => @shooter_objection(side, shooter, outcome) else match outcome {
+      :made(assist) => @absence(side, assist)
+      :missed(block) => @absence(side.other(), block)
+    }
+    :turnover(turnover) => @absence(side, turnover.by) else @absence(side.other(), turnover.steal)
+    :free_throw(shooter, _) => @absence(side, shooter)
+    :foul(foul) => @absence(side, foul.by) else @absence(side.other(), foul.on)
+    :rebound(by) | :jump_ball(by) => @absence(side, by)
+    :substitution(change) =>
+      @absence(side, change.leaving) else @objection_to_entering(side, change.entering)
+    :new_lineup(lineup) => {
+      players = @rosters.of(side).players
+      :not_on_roster(side, try lineup.jerseys.first_where(jersey => not players.has(jersey)))
+    }
+  }
+}
+
 // A field goal with no number can only be by the player who just got the ball.
-fn Court.unnamed_shot_objection(self, side: Side, outcome: Outcome) -> Objection? {
+fn Court.shooter_objection(self, side: Side, named: Jersey?, outcome: Outcome) -> Objection? {
+  if named is not none { return @absence(side, named) }
+
   winner = @ball_winner else {
     return @stoppage() else if @ball is :loose(_) { :rebound_due } else { :no_ball_winner }
   }
@@ -361,26 +397,7 @@ fn Court.unnamed_shot_objection(self, side: Side, outcome: Outcome) -> Objection
   if outcome == :made(winner.jersey) { :own_assist } else { none }
 }
 
-fn Court.player_objection(self, side: Side, action: Action) -> Objection? {
-  match action {
-    :shot(shooter, _, outcome) => @absence(side, shooter) else match outcome {
-      :made(assist) => @absence(side, assist)
-      :missed(block) => @absence(side.other(), block)
-    }
-    :turnover(turnover) => @absence(side, turnover.by) else @absence(side.other(), turnover.steal)
-    :free_throw(shooter, _) => @absence(side, shooter)
-    :foul(foul) => @absence(side, foul.by) else @absence(side.other(), foul.on)
-    :rebound(by) | :jump_ball(by) => @absence(side, by)
-    :substitution(change) =>
-      @absence(side, change.leaving) else @not_on_bench(side, change.entering)
-    :new_lineup(lineup) => {
-      players = @rosters.of(side).players
-      :not_on_roster(side, try lineup.jerseys.first_where(jersey => not players.has(jersey)))
-    }
-  }
-}
-
-fn Court.not_on_bench(self, side: Side, jersey: Jersey) -> Objection? {
+fn Court.objection_to_entering(self, side: Side, jersey: Jersey) -> Objection? {
   if @lineups.of(side).has(jersey) { return :already_on_court(side, jersey) }
   if @rosters.of(side).players.has(jersey) { none } else { :not_on_roster(side, jersey) }
 }
@@ -464,8 +481,10 @@ fn Ball.holder(self) -> Side? {
   }
 }
 
-// Fills in what the code left out. There must be no objection to it.
+// Fills in what the code left out.
 fn Court.expand(self, side: Side, action: Action) -> Play {
+  proved require @could_make(side, action)
+
   var lineups = @lineups
   event: Event = match action {
     :shot(named, value, outcome) => {
