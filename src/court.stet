@@ -2,7 +2,7 @@
 //
 // Every code is about one team's action, and its other players are that team's or the opponents'.
 // So a code has just two readings. Each is tested against the state, and exactly one has to fit.
-part rules
+part promises, rules
 
 import ./codes { Action, Code, Outcome, Substitution }
 import ./fouls { Award, Foul, Trip }
@@ -85,221 +85,77 @@ pub fn Court.start_period(edit self) {
   @offense = none
 }
 
-// Works out whose play this is, and moves the game on.
+// Works out whose play this is, and moves the game on. The claims are grouped by rule, and
+// promises.stet spells out the longer ones under the same headings.
 pub fn Court.play(edit self, code: Code) -> Play {
   spec before = old self
-
-  // A code is accepted just when it fits exactly one team, and otherwise it changes nothing.
-  claim succeeds == before.fits_just_one(code)
-  claim if succeeds { before.fits(code, result.side) } else { identical(self, before) }
 
   // No code crashes the program, short of overflowing the count of possessions.
   claim never panics except [Court.possession_of]
 
-  // A shared number is never guessed.
+  // Whose play it is. A code is accepted just when it fits exactly one team, and otherwise it
+  // changes nothing. A team letter is never overruled, and a shared number is never guessed.
+  claim succeeds == before.fits_just_one(code)
+  claim if succeeds { before.fits(code, result.side) } else { identical(self, before) }
+  claim if succeeds and code.side is some(side) { result.side == side }
   claim if code.side is none and before.is_toss_up(code.action) { fails }
-
-  // A technical foul with no team letter is never charged to a number that both rosters have.
-  claim if succeeds
-      and code.side is none
-      and result.event is :foul(Foul { kind: :technical, by: some(jersey), .. }) {
-    not (@rosters.home.players.has(jersey) and @rosters.visitors.players.has(jersey))
+  claim if succeeds and code.side is none { not is_technical_on_shared_number(result, @rosters) }
+  claim every side: Side {
+    if is_shot_that_ball_settles(before, code, side) { succeeds and result.side == side }
   }
 
-  // Each play that's offered instead of a guess fits its team, once it's spelled out.
+  // What a refusal offers. Each play that's offered instead of a guess would be accepted.
   claim if fails Refusal(:fits_both(readings)) {
     before.is_open_to(:home, readings.home) and before.is_open_to(:visitors, readings.visitors)
   }
 
-  // A team letter is never overruled.
-  claim if succeeds and code.side is some(side) { result.side == side }
-
-  // The play is the one that was typed.
+  // The play is the one that was typed. With its team and all of its players spelled out, the code
+  // would have given the same play.
   claim if succeeds { result.event.is_as_typed(code.action) }
-
-  // With its team and all of its players spelled out, the code would have given the same play.
+  claim if succeeds { fills_in_only_the_scorer_as_fouled(before, code, result) }
   claim if succeeds {
     before.could_make(result.side, result.event.spelled_out())
       and before.expand(result.side, result.event.spelled_out()) returns _
       and before.expand(result.side, result.event.spelled_out()) == result
   }
 
-  // A field goal with no number is by the player who just got the ball, who doesn't assist it too.
-  // It's never taken for a free throw, or accepted while one is due.
-  claim if succeeds and code.action is :shot(none, _, _) {
-    result.event is :shot(shot)
-      and before.ball_winner == Player { side: result.side, jersey: shot.shooter }
-      and shot.outcome != :made(shot.shooter)
-      and before.trips.is_empty()
-  }
+  // A field goal with no number.
+  claim if succeeds and code.action is :shot(none, _, _) { is_ball_winners_shot(before, result) }
+  claim if succeeds { ball_winner_follows_play(before, result, self) }
 
-  // Who has just got the ball goes by the latest play alone, lineup changes aside.
-  claim if succeeds {
-    if result.event is :substitution(_) | :new_lineup(_) {
-      @ball_winner == before.ball_winner
-    } else {
-      every player: Player { (@ball_winner == player) == got_ball_in(result, player) }
-    }
-  }
+  // Fouls around a score.
+  claim if succeeds { ampersand_favors_the_scorers(before, code, result, self) }
+  claim if succeeds { take_foul_is_by_the_defense(before, code, result, self) }
+  claim if succeeds { foul_on_basket_is_in_its_possession(before, result) }
 
-  // A fouled player is filled in only for an and-one, and is the one who scored.
-  claim if succeeds
-      and code.action is :foul(Foul { on: none, .. })
-      and result.event is :foul(foul) {
-    if before.is_foul_on_basket(result.side, foul)
-        and foul.award == :one
-        and before.ball is :scored(by, scorer)
-        and is_in(before.lineups.of(by), scorer) {
-      foul.on == scorer
-    } else {
-      foul.on is none
-    }
-  }
-
-  // A foul with & is never charged to the team that scored, and never gives the other a possession.
-  claim if succeeds and code.action is :foul(Foul { has_ampersand: true, .. }) {
-    before.ball is :scored(by, _)
-      and result.side != by
-      and result.possession == Possession { number: before.possession_count, side: by }
-      and @ball == :held(by)
-  }
-
-  // A take foul is never charged to the team with the ball, even just after a basket.
-  claim if succeeds and code.action is :foul(Foul { kind: :take_foul, .. }) {
-    not before.has_ball(result.side) and @ball == :held(result.side.other())
-  }
-
-  // The ball does settle a shot by a shared number.
-  claim if code
-      is Code { side: none, action: :shot(some(shooter), _, :made(none) | :missed(none)) } {
-    every side: Side {
-      if before.has_ball(side)
-          and before.trips.is_empty()
-          and is_in(before.lineups.of(side), shooter) {
-        succeeds and result.side == side
-      }
-    }
-  }
-
-  // Nobody plays from the bench, or from outside the roster.
-  claim if succeeds { result.is_within(@rosters) }
-  claim if succeeds {
-    names_only_players_on_court(
-      result.event,
-      before.lineups.of(result.side),
-      before.lineups.of(result.side.other()),
-    )
-  }
-
-  // Only a substitution or a new lineup changes who is on court, and just for the players named.
+  // Who is on court. Nobody plays from the bench, or from outside the roster.
   claim identical(@rosters, before.rosters)
-  claim if succeeds {
-    own = @lineups.of(result.side)
-    @lineups.of(result.side.other()) == before.lineups.of(result.side.other())
-      and match code.action {
-        :substitution(change) => is_after_substitution(own, before.lineups.of(result.side), change)
-        :new_lineup(five) => own == five
-        else => own == before.lineups.of(result.side)
-      }
-  }
+  claim if succeeds { result.is_within(@rosters) }
+  claim if succeeds { names_nobody_from_the_bench(before, result) }
+  claim if succeeds { lineups_change_only_as_typed(before, code, result, self) }
+  claim if succeeds { credits_the_right_fives(before, result) }
 
-  // Only the team with the ball shoots or turns it over.
-  claim if succeeds and result.event is :shot(_) | :turnover(_) {
-    match before.ball {
-      :unclaimed => true
-      :held(side) => side == result.side
-      :scored(by, _) => by != result.side
-      :loose(_) => false
-    }
-  }
-
-  // Who has the ball next. Every later team is inferred from this.
+  // Who has the ball. Every later team is inferred from this.
   claim if succeeds { @ball == before.ball_after(result) }
+  claim if succeeds { attacks_only_with_the_ball(before, result) }
+  claim if succeeds { miss_is_loose_until_rebounded(before, result, self) }
+  claim if succeeds and result.possession is none { @ball == before.ball }
 
-  // A play is credited to the players on court, and a free throw to those of its foul.
-  claim if succeeds {
-    if result.event is :free_throw(_) {
-      before.trips.first() is some(trip)
-        and result.side == trip.side
-        and result.lineups == trip.lineups
-    } else {
-      result.lineups == before.lineups
-    }
-  }
+  // Possessions.
+  claim if succeeds { result.possession?.side == before.possession_side(result) }
+  claim if succeeds { possession_changes_only_with_the_ball(before, result, self) }
+  claim if succeeds { rebound_is_in_possession_of_miss(before, result) }
 
-  // A foul's free throws are owed to the other team.
-  claim if succeeds and result.event is :foul(foul) and foul.award != :nothing {
-    @trips.size == before.trips.size + 1 and any trip in @trips {
-      trip.side != result.side
-        and trip.award == foul.award
-        and trip.taken == 0
-        and trip.lineups == before.lineups
-    }
-  }
-
-  // Which free throws are due next, in what order, and who takes them.
+  // Free throws. While one is due, nothing else is played but lineup changes and technical fouls.
   claim if succeeds { @trips == before.trips_after(result) }
-  claim if succeeds and result.event is :free_throw(attempt) {
-    before.trips.first() is some(trip)
-      and may_shoot(trip, before.lineups.of(trip.side), attempt.shooter)
-      and (attempt.number, attempt.kind, attempt.award) == (trip.taken + 1, trip.kind, trip.award)
-  }
-
-  // A bare + or m is by the player who was fouled, or who shot the one before.
-  claim if succeeds and code.action is :free_throw(none, _) {
-    result.event is :free_throw(attempt) and before.trips.first()?.shooter == attempt.shooter
-  }
-
-  // No team gets a free throw that it wasn't awarded, or loses one except by missing the first of a
-  // one-and-one.
-  claim if succeeds {
-    every side: Side {
-      free_throws_owed(@trips, side)
-        == free_throws_owed(before.trips, side)
-          + free_throws_awarded(result, side)
-          - free_throws_used(result, side)
-    }
-  }
-
-  // While a free throw is due, nothing else is played but substitutions and technical fouls.
   claim if succeeds {
     before.trips.is_empty() or goes_on_during_free_throws(result.event)
   }
 
-  // An offensive rebound continues the possession, and a defensive one gives the ball away.
-  claim if succeeds and result.event is :shot(Shot { outcome: :missed(_), .. }) {
-    @ball == :loose(result.side)
-  }
-
-  claim if succeeds and result.event is :rebound(rebound) {
-    before.ball is :loose(shot_by)
-      and rebound.is_offensive == (result.side == shot_by)
-      and result.possession == Possession { number: before.possession_count, side: shot_by }
-      and @ball == :held(result.side)
-  }
-
-  // A new possession begins only when the ball has changed hands or a period has begun.
-  claim if succeeds and result.possession is some(possession) {
-    @offense == possession.side
-      and @possession_count == possession.number
-      and possession.number
-        == before.possession_count + if before.offense == possession.side { 0 } else { 1 }
-      and if before.ball is :held(side) { possession.side == side }
-  }
-
-  // Whose possession a play is in. A foul on a basket is in that basket's.
-  claim if succeeds { result.possession?.side == before.possession_side(result) }
-  claim if succeeds
-      and result.event is :foul(foul)
-      and before.is_foul_on_basket(result.side, foul) {
-    result.possession?.number == before.possession_count
-  }
-
-  claim if succeeds and result.possession is none {
-    @ball == before.ball
-      and @offense == before.offense
-      and @possession_count == before.possession_count
-  }
+  claim if succeeds { free_throws_go_to_the_fouled_team(before, result, self) }
+  claim if succeeds { free_throw_is_the_one_due(before, result) }
+  claim if succeeds { bare_free_throw_keeps_its_shooter(before, code, result) }
+  claim if succeeds { no_free_throw_is_lost_or_made_up(before, result, self) }
 
   play = @expand(@acting_side(code), code.action)
   @apply(play)

@@ -106,22 +106,6 @@ spec fn may_shoot(trip: Trip, own: Lineup, named: Jersey?) -> Bool {
   }
 }
 
-spec fn names_only_players_on_court(event: Event, own: Lineup, opposing: Lineup) -> Bool {
-  match event {
-    :shot(Shot { shooter, outcome: :made(assist), .. }) =>
-      is_in(own, shooter) and is_in(own, assist)
-    :shot(Shot { shooter, outcome: :missed(block), .. }) =>
-      is_in(own, shooter) and is_in(opposing, block)
-    :free_throw(attempt) => is_in(own, attempt.shooter)
-    :rebound(rebound) => is_in(own, rebound.by)
-    :turnover(turnover) => is_in(own, turnover.by) and is_in(opposing, turnover.steal)
-    :foul(foul) => is_in(own, foul.by) and is_in(opposing, foul.on)
-    :jump_ball(by) => is_in(own, by)
-    :substitution(change) => is_in(own, change.leaving)
-    :new_lineup(_) => true
-  }
-}
-
 spec fn goes_on_during_free_throws(event: Event) -> Bool {
   event is :free_throw(_) | :substitution(_) | :new_lineup(_) | :foul(Foul { kind: :technical, .. })
 }
