@@ -1,11 +1,10 @@
 // The box score: each team's tables of players and of lineups.
-import unicode
 import ./game { Game, plays_in, time_covered }
 import ./lineup_stats { LineupStats, OnCourt, margin_of_player, on_court, sum_of, time_of_player }
 import ./marks { clock_text }
 import ./plays { Play }
 import ./points { TeamPoints, roster_has_every_point, score_of }
-import ./points_report { adds_up, heading, margin_text, number_in }
+import ./tables { adds_up, heading, margin_text, number_in, table_text }
 import ./tallies { Stat, Tallies }
 import ./teams { Lineup, Roster, Side, is_drawn_from }
 
@@ -74,13 +73,6 @@ fn team_report(game: Game, plays: [Play], side: Side) -> Text {
   player_table = table_text(player_rows(points, Tallies.of(plays, side), lineups, roster))
   lineup_table = table_text(lineup_rows(lineups, roster))
   "{heading(plays, side, roster, points.score)}\n\n{player_table}\n{lineup_table}"
-}
-
-// The first column is of names, and the rest are of numbers.
-fn table_text(rows: [List<Text>]) -> Text {
-  alignments: List<unicode.Align> =
-    List.filled_by(rows[0].size, column => if column == 0 { :left } else { :right })
-  unicode.format_table(rows, alignments)
 }
 
 fn player_rows(

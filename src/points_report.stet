@@ -1,9 +1,9 @@
 // The tables of each team's points, by player and by lineup.
-import unicode
 import ./game { Game, plays_in }
 import ./lineup_stats { LineupStats, points_by_lineup, sum_of }
 import ./plays { Play }
 import ./points { TeamPoints, points_of_player, roster_has_every_point, score_of }
+import ./tables { adds_up, heading, margin_text, number_in, table_text }
 import ./teams { Both, Lineup, Roster, Side }
 
 pub fn report(game: Game) -> Text {
@@ -13,17 +13,6 @@ pub fn report(game: Game) -> Text {
 
   plays = game.plays()
   Side.all.map(side => team_report(plays, side, game.rosters())).join("\n")
-}
-
-pub spec fn number_in(row: [Text], column: Int) -> Int {
-  if row.get(column) is some(cell) { parsed_int(cell) else 0 } else { 0 }
-}
-
-// The numbers between the heading and the last row add up to `total`, which the last row shows.
-pub spec fn adds_up(rows: [List<Text>], column: Int, total: Int) -> Bool {
-  rows.size >= 2
-    and rows[1..rows.size - 1].sum(row => number_in(row, column)) == total
-    and number_in(rows[rows.size - 1], column) == total
 }
 
 fn team_report(plays: [Play], side: Side, rosters: Both<Roster>) -> Text {
@@ -56,18 +45,9 @@ fn team_report(plays: [Play], side: Side, rosters: Both<Roster>) -> Text {
   points = TeamPoints.of(plays, side)
   proof roster_has_every_point(plays, side, rosters)
   lineups = points_by_lineup(plays, side)
-  player_table = unicode.format_table(player_rows(points, roster), [:left, :right])
-  lineup_table = unicode.format_table(lineup_rows(lineups, roster), [:left, :right, :right, :right])
+  player_table = table_text(player_rows(points, roster))
+  lineup_table = table_text(lineup_rows(lineups, roster))
   "{heading(plays, side, roster, points.score)}\n\n{player_table}\n{lineup_table}"
-}
-
-pub fn heading(plays: [Play], side: Side, roster: Roster, score: Int) -> Text {
-  possessions = count_possessions(plays, side).with_noun("possession", "possessions")
-  "{roster.name}: {score.with_noun("point", "points")} in {possessions}"
-}
-
-fn count_possessions(plays: [Play], side: Side) -> Int {
-  Set.of(plays.filter_map(play => play.possession)).count(possession => possession.side == side)
 }
 
 fn player_rows(points: TeamPoints, roster: Roster) -> List<List<Text>> {
@@ -115,10 +95,4 @@ fn lineup_row(label: Str, stats: LineupStats) -> List<Text> {
   claim number_in(result, 1) == stats.scored and number_in(result, 2) == stats.allowed
 
   [label, "{stats.scored}", "{stats.allowed}", margin_text(stats.margin())]
-}
-
-pub fn margin_text(margin: Int) -> Text {
-  claim parsed_int(result) == margin
-
-  if margin > 0 { "+{margin}" } else { "{margin}" }
 }
