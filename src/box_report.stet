@@ -8,10 +8,48 @@ import ./tables { adds_up, heading, margin_text, number_in, table_text }
 import ./tallies { Stat, Tallies }
 import ./teams { Lineup, Roster, Side, is_drawn_from }
 
-const player_headings: List<Text> = [
-  "Player", "Min", "Pts", "FG", "3P", "FT", "OR", "DR", "Ast", "Stl", "Blk", "TO", "PF", "TF",
-  "+/-",
-]
+type Content = name | time | points | shots(made: Stat, tried: Stat) | count(Stat) | margin
+
+// Both tables have their columns in the order that they're listed here.
+table PlayerColumn   | heading: Str | content: Content {
+  player             | "Player"     | :name
+  minutes            | "Min"        | :time
+  points             | "Pts"        | :points
+  field_goals        | "FG"         | :shots(:field_goal, :field_goal_attempt)
+  threes             | "3P"         | :shots(:three, :three_attempt)
+  free_throws        | "FT"         | :shots(:free_throw, :free_throw_attempt)
+  offensive_rebounds | "OR"         | :count(:offensive_rebound)
+  defensive_rebounds | "DR"         | :count(:defensive_rebound)
+  assists            | "Ast"        | :count(:assist)
+  steals             | "Stl"        | :count(:steal)
+  blocks             | "Blk"        | :count(:block)
+  turnovers          | "TO"         | :count(:turnover)
+  personal_fouls     | "PF"         | :count(:personal_foul)
+  technical_fouls    | "TF"         | :count(:technical_foul)
+  margin             | "+/-"        | :margin
+}
+
+table LineupColumn     | heading: Str {
+  lineup               | "Lineup"
+  minutes              | "Min"
+  possessions          | "Off"
+  opponent_possessions | "Def"
+  scored               | "Scored"
+  allowed              | "Allowed"
+  offensive_rating     | "ORtg"
+  defensive_rating     | "DRtg"
+  net_rating           | "Net"
+}
+
+// The claims find a cell by its column's position.
+const player_minutes_at = Int(PlayerColumn.minutes)
+const points_at = Int(PlayerColumn.points)
+const margin_at = Int(PlayerColumn.margin)
+const lineup_minutes_at = Int(LineupColumn.minutes)
+const possessions_at = Int(LineupColumn.possessions)
+const opponent_possessions_at = Int(LineupColumn.opponent_possessions)
+const scored_at = Int(LineupColumn.scored)
+const allowed_at = Int(LineupColumn.allowed)
 
 pub fn report(game: Game) -> Text {
   // Each team has its tables, which are of the whole game.
@@ -22,8 +60,8 @@ pub fn report(game: Game) -> Text {
   Side.all.map(side => team_report(game, plays, side)).join("\n")
 }
 
-spec fn shows_time(row: [Text], tenths: Int) -> Bool {
-  Int.min_value() <= tenths <= Int.max_value() and row.get(1) == clock_text(tenths)
+spec fn shows_time(row: [Text], column: Int, tenths: Int) -> Bool {
+  Int.min_value() <= tenths <= Int.max_value() and row.get(column) == clock_text(tenths)
 }
 
 fn team_report(game: Game, plays: [Play], side: Side) -> Text {
@@ -35,16 +73,17 @@ fn team_report(game: Game, plays: [Play], side: Side) -> Text {
   // As printed, players' points add up to the team's score, their +/- to five times its margin,
   // and their minutes to five times what the marks cover.
   claim every player_rows returned rows {
-    adds_up(rows, 2, score)
-      and rows[1..rows.size - 1].sum(row => number_in(row, 14)) == 5 * (score - opponent_score)
-      and number_in(rows[rows.size - 1], 14) == score - opponent_score
-      and shows_time(rows[rows.size - 1], 5 * time_covered(game.periods))
+    adds_up(rows, points_at, score)
+      and rows[1..rows.size - 1].sum(row => number_in(row, margin_at))
+        == 5 * (score - opponent_score)
+      and number_in(rows[rows.size - 1], margin_at) == score - opponent_score
+      and shows_time(rows[rows.size - 1], player_minutes_at, 5 * time_covered(game.periods))
   }
 
   claim every lineup_rows returned rows {
-    adds_up(rows, 4, score)
-      and adds_up(rows, 5, opponent_score)
-      and shows_time(rows[rows.size - 1], time_covered(game.periods))
+    adds_up(rows, scored_at, score)
+      and adds_up(rows, allowed_at, opponent_score)
+      and shows_time(rows[rows.size - 1], lineup_minutes_at, time_covered(game.periods))
   }
 
   // Both tables are made, from this team's points, lineups and roster.
@@ -89,24 +128,28 @@ fn player_rows(
 
   // Each player on the roster has a row, with their own minutes, points and +/-.
   claim result.size == jerseys.size + 3 and every index, jersey in jerseys {
-    shows_time(result[index + 1], time_of_player(fives, jersey))
-      and number_in(result[index + 1], 2) == (points.by_player.get(jersey) else 0)
-      and number_in(result[index + 1], 14) == margin_of_player(fives, jersey)
+    shows_time(result[index + 1], player_minutes_at, time_of_player(fives, jersey))
+      and number_in(result[index + 1], points_at) == (points.by_player.get(jersey) else 0)
+      and number_in(result[index + 1], margin_at) == margin_of_player(fives, jersey)
   }
 
-  claim adds_up(result, 2, points.score)
-  claim result[1..result.size - 1].sum(row => number_in(row, 14)) == 5 * margin
-  claim number_in(result[result.size - 1], 14) == margin
-  claim shows_time(result[result.size - 1], 5 * lineups.values().sum(it => it.tenths))
+  claim adds_up(result, points_at, points.score)
+  claim result[1..result.size - 1].sum(row => number_in(row, margin_at)) == 5 * margin
+  claim number_in(result[result.size - 1], margin_at) == margin
+  claim shows_time(
+    result[result.size - 1],
+    player_minutes_at,
+    5 * lineups.values().sum(it => it.tenths),
+  )
 
   proof lineup_stats.roster_has_each_lineup_five_times(fives, roster)
-  var rows: List<List<Text>> = [player_headings]
+  var rows: List<List<Text>> = [PlayerColumn.all.map(column => "{column.heading}")]
   var total_tenths = 0
   for jersey, _ in roster.players {
     played = on_court(lineups, jersey)
     scored = points.by_player.get(jersey) else 0
-    counts = count_cells(stat => tallies.count(jersey, stat))
-    rows.push(player_row(roster.player_label(jersey), played, scored, counts))
+    label = roster.player_label(jersey)
+    rows.push(player_row(label, played, scored, stat => tallies.count(jersey, stat)))
     total_tenths += played.tenths
   }
 
@@ -114,75 +157,68 @@ fn player_rows(
   prove total_tenths == 5 * lineups.values().sum(it => it.tenths)
   rows.push(team_row(tallies))
   total = OnCourt { tenths: total_tenths, margin: sum_of(lineups.values()).margin() }
-  rows.push(player_row("Total", total, points.score, count_cells(stat => tallies.total(stat))))
+  rows.push(player_row("Total", total, points.score, stat => tallies.total(stat)))
+  spec listed = rows[1..rows.size - 2]
+  prove listed.map(row => number_in(row, points_at))
+    == jerseys.map(jersey => points.by_player.get(jersey) else 0)
+  prove listed.map(row => number_in(row, margin_at))
+    == jerseys.map(jersey => margin_of_player(fives, jersey))
   rows
 }
 
-fn player_row(label: Str, played: OnCourt, scored: Int, counts: [Text]) -> List<Text> {
-  claim shows_time(result, played.tenths) and number_in(result, 2) == scored
-  claim number_in(result, 3 + counts.size) == played.margin
+fn player_row(label: Str, played: OnCourt, scored: Int, count: fn(Stat) -> Int) -> List<Text> {
+  claim shows_time(result, player_minutes_at, played.tenths)
+  claim number_in(result, points_at) == scored and number_in(result, margin_at) == played.margin
 
-  var row: List<Text> = [label, clock_text(played.tenths), "{scored}"]
-  row.extend(counts)
-  row.push(margin_text(played.margin))
-  row
+  PlayerColumn.all.map(column => match column.content {
+    :name => "{label}"
+    :time => clock_text(played.tenths)
+    :points => "{scored}"
+    :shots(made, tried) => "{count(made)}-{count(tried)}"
+    :count(stat) => "{count(stat)}"
+    :margin => margin_text(played.margin)
+  })
 }
 
-// Returns the cells from FG to TF.
-fn count_cells(count: fn(Stat) -> Int) -> List<Text> {
-  [
-    "{count(:field_goal)}-{count(:field_goal_attempt)}",
-    "{count(:three)}-{count(:three_attempt)}",
-    "{count(:free_throw)}-{count(:free_throw_attempt)}",
-    "{count(:offensive_rebound)}",
-    "{count(:defensive_rebound)}",
-    "{count(:assist)}",
-    "{count(:steal)}",
-    "{count(:block)}",
-    "{count(:turnover)}",
-    "{count(:personal_foul)}",
-    "{count(:technical_foul)}",
-  ]
-}
-
-// Only a rebound, a turnover or a technical foul can name no player.
 fn team_row(tallies: Tallies) -> List<Text> {
-  claim number_in(result, 2) == 0 and number_in(result, 14) == 0
+  claim number_in(result, points_at) == 0 and number_in(result, margin_at) == 0
 
-  player_headings.map(column => match column {
-    "Player" => "Team"
-    "OR" => "{tallies.count(none, :offensive_rebound)}"
-    "DR" => "{tallies.count(none, :defensive_rebound)}"
-    "TO" => "{tallies.count(none, :turnover)}"
-    "TF" => "{tallies.count(none, :technical_foul)}"
+  PlayerColumn.all.map(column => match column.content {
+    :name => "Team"
+    :count(stat) if stat.may_name_nobody() => "{tallies.count(none, stat)}"
     else => "-"
   })
 }
 
 spec fn shows_stats(row: [Text], stats: LineupStats) -> Bool {
-  shows_time(row, stats.tenths)
-    and number_in(row, 2) == stats.possessions
-    and number_in(row, 3) == stats.opponent_possessions
-    and number_in(row, 4) == stats.scored
-    and number_in(row, 5) == stats.allowed
+  shows_time(row, lineup_minutes_at, stats.tenths)
+    and number_in(row, possessions_at) == stats.possessions
+    and number_in(row, opponent_possessions_at) == stats.opponent_possessions
+    and number_in(row, scored_at) == stats.scored
+    and number_in(row, allowed_at) == stats.allowed
 }
 
 fn lineup_rows(lineups: Map<Lineup, LineupStats>, roster: Roster) -> List<List<Text>> {
-  claim adds_up(result, 2, lineups.values().sum(it => it.possessions))
-  claim adds_up(result, 3, lineups.values().sum(it => it.opponent_possessions))
-  claim adds_up(result, 4, lineups.values().sum(it => it.scored))
-  claim adds_up(result, 5, lineups.values().sum(it => it.allowed))
-  claim shows_time(result[result.size - 1], lineups.values().sum(it => it.tenths))
+  claim adds_up(result, possessions_at, lineups.values().sum(it => it.possessions))
+  claim adds_up(
+    result,
+    opponent_possessions_at,
+    lineups.values().sum(it => it.opponent_possessions),
+  )
+  claim adds_up(result, scored_at, lineups.values().sum(it => it.scored))
+  claim adds_up(result, allowed_at, lineups.values().sum(it => it.allowed))
+  claim shows_time(
+    result[result.size - 1],
+    lineup_minutes_at,
+    lineups.values().sum(it => it.tenths),
+  )
 
   // Each five has one row, with its own numbers.
   claim result.size == lineups.size + 2 and every index, entry in most_minutes_first(lineups) {
     shows_stats(result[index + 1], entry.value)
   }
 
-  var rows: List<List<Text>> = [
-    ["Lineup", "Min", "Off", "Def", "Scored", "Allowed", "ORtg", "DRtg", "Net"],
-  ]
-
+  var rows: List<List<Text>> = [LineupColumn.all.map(column => "{column.heading}")]
   sorted = most_minutes_first(lineups)
   for at, entry in sorted {
     invariant rows.size == at + 1
@@ -193,18 +229,20 @@ fn lineup_rows(lineups: Map<Lineup, LineupStats>, roster: Roster) -> List<List<T
 
   rows.push(lineup_row("Total", sum_of(lineups.values())))
   spec body = rows[1..rows.size - 1]
-  prove body.map(row => number_in(row, 2)) == sorted.map(it => it.value.possessions)
-  prove body.map(row => number_in(row, 3)) == sorted.map(it => it.value.opponent_possessions)
-  prove body.map(row => number_in(row, 4)) == sorted.map(it => it.value.scored)
-  prove body.map(row => number_in(row, 5)) == sorted.map(it => it.value.allowed)
+  prove body.map(row => number_in(row, possessions_at)) == sorted.map(it => it.value.possessions)
+  prove body.map(row => number_in(row, opponent_possessions_at))
+    == sorted.map(it => it.value.opponent_possessions)
+  prove body.map(row => number_in(row, scored_at)) == sorted.map(it => it.value.scored)
+  prove body.map(row => number_in(row, allowed_at)) == sorted.map(it => it.value.allowed)
   proof permutation_sum(sorted, lineups.entry_list(), it => it.value.possessions)
-  prove body.sum(row => number_in(row, 2)) == sorted.sum(it => it.value.possessions)
+  prove body.sum(row => number_in(row, possessions_at)) == sorted.sum(it => it.value.possessions)
   proof permutation_sum(sorted, lineups.entry_list(), it => it.value.opponent_possessions)
-  prove body.sum(row => number_in(row, 3)) == sorted.sum(it => it.value.opponent_possessions)
+  prove body.sum(row => number_in(row, opponent_possessions_at))
+    == sorted.sum(it => it.value.opponent_possessions)
   proof permutation_sum(sorted, lineups.entry_list(), it => it.value.scored)
-  prove body.sum(row => number_in(row, 4)) == sorted.sum(it => it.value.scored)
+  prove body.sum(row => number_in(row, scored_at)) == sorted.sum(it => it.value.scored)
   proof permutation_sum(sorted, lineups.entry_list(), it => it.value.allowed)
-  prove body.sum(row => number_in(row, 5)) == sorted.sum(it => it.value.allowed)
+  prove body.sum(row => number_in(row, allowed_at)) == sorted.sum(it => it.value.allowed)
   rows
 }
 
@@ -220,17 +258,17 @@ fn lineup_row(label: Str, stats: LineupStats) -> List<Text> {
 
   offensive = rating(stats.scored, stats.possessions)
   defensive = rating(stats.allowed, stats.opponent_possessions)
-  [
-    label,
-    clock_text(stats.tenths),
-    "{stats.possessions}",
-    "{stats.opponent_possessions}",
-    "{stats.scored}",
-    "{stats.allowed}",
-    offensive.map(with_one_decimal) else "-",
-    defensive.map(with_one_decimal) else "-",
-    net_text(offensive, defensive) else "-",
-  ]
+  LineupColumn.all.map(column => match column {
+    :lineup => "{label}"
+    :minutes => clock_text(stats.tenths)
+    :possessions => "{stats.possessions}"
+    :opponent_possessions => "{stats.opponent_possessions}"
+    :scored => "{stats.scored}"
+    :allowed => "{stats.allowed}"
+    :offensive_rating => offensive.map(with_one_decimal) else "-"
+    :defensive_rating => defensive.map(with_one_decimal) else "-"
+    :net_rating => net_text(offensive, defensive) else "-"
+  })
 }
 
 // Returns the points per 100 possessions, in tenths of a point, or none if there were no

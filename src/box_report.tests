@@ -49,7 +49,8 @@ test "lineups with equal minutes come in the order that they were first credited
 }
 
 fn ratings_for(scored: Int, possessions: Int, allowed: Int, opponent_possessions: Int) -> Text {
-  lineup_row("", LineupStats { scored, possessions, allowed, opponent_possessions })[6..].join(" ")
+  row = lineup_row("", LineupStats { scored, possessions, allowed, opponent_possessions })
+  row[Int(LineupColumn.offensive_rating)..].join(" ")
 }
 
 test "halves round up, and Net is the difference of the ratings as they're printed" {

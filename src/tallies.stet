@@ -18,6 +18,10 @@ pub type Stat =
   | personal_foul
   | technical_foul
 
+pub fn Stat.may_name_nobody(self) -> Bool {
+  self is :offensive_rebound | :defensive_rebound | :turnover | :technical_foul
+}
+
 // What names no player is counted under none.
 pub type Tallies { counts: Map<(Jersey?, Stat), Int> = Map() }
 
