@@ -64,6 +64,8 @@ spec fn shows_time(row: [Text], column: Int, tenths: Int) -> Bool {
   Int.min_value() <= tenths <= Int.max_value() and row.get(column) == clock_text(tenths)
 }
 
+// The game has the minutes. Its plays are passed beside it because `Game.plays` copies them all, so
+// `report` calls that once for both teams.
 fn team_report(game: Game, plays: [Play], side: Side) -> Text {
   proved require plays == plays_in(game.periods)
 

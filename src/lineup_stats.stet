@@ -78,7 +78,8 @@ pub fn points_by_lineup(plays: [Play], side: Side) -> Map<Lineup, LineupStats> {
 }
 
 // For the box score. The lineups are those that were credited with time or a play, in the order
-// that they first were.
+// that they first were. That order takes the game, which has the time in between the plays. The
+// caller passes the list of plays that it already has, since `Game.plays` would copy them again.
 pub fn by_lineup(game: Game, plays: [Play], side: Side) -> Map<Lineup, LineupStats> {
   proved require plays == plays_in(game.periods)
   claim every five, _ in result { is_drawn_from(five, game.rosters().of(side)) }
