@@ -12,8 +12,8 @@ fn home_lineups(codes: Str) -> List<Text> { rows_of(codes, 2) }
 
 test "a substitute who takes over at the line gets the points, but not the +/-" {
   rows = home_players("@40:00 jh 5f1x2 3/1 3+1 + @0:00")
-  expect rows[2] == "Lin #1 0:00 0 0-0 0-0 0-0 0 0 0 0 0 0 0 0 +2"
-  expect rows[5] == "Shaw #3 40:00 2 0-0 0-0 2-2 0 0 0 0 0 0 0 0 0"
+  expect rows[2] == "Fox #1 0:00 0 0-0 0-0 0-0 0 0 0 0 0 0 0 0 +2"
+  expect rows[5] == "Park #3 40:00 2 0-0 0-0 2-2 0 0 0 0 0 0 0 0 0"
   expect rows[8] == "Total 200:00 2 0-0 0-0 2-2 0 0 0 0 0 0 0 0 +2"
 }
 

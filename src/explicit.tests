@@ -9,7 +9,7 @@ const every_kind_of_code = """
 test "each possession has a line, and each number has its team" {
   text = report(game_file.read(sample_rosters + every_kind_of_code))
   expect text.starts_with("home Hawks\n23 Okafor\n")
-  expect text.cut_text("30 Weber\n\n").1 == """
+  expect text.cut_text("30 Klein\n\n").1 == """
     q1
     @10:00 h=1,11,2,23,4 jh1 h23m3 rh11 h11+2ah4 @9:41 v23fh11x1 h3/h1 h11m1 rv5  # possession 1, Hawks
     v23tsh2  # possession 2, Owls

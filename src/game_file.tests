@@ -30,7 +30,7 @@ test reason_for {
   "v9/5"       => "9 isn't on the roster of Owls"
   "jh h1f"     => "the ball is with Hawks, so their foul is an offensive one, as in 5of"
   "jh +"       => "no free throw is due"
-  "5f1x2 h2+1" => "Lin #1 is at the line"
+  "5f1x2 h2+1" => "Fox #1 is at the line"
   "5fx2 h+"    => "the shooter's number is needed, as in 23+1"
   "jh v5fx1"   => "a foul gives one free throw only just after the other team's basket"
   "1m2 &23f"   => "a foul takes & only just after the other team's score"

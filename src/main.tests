@@ -1,6 +1,6 @@
 // These tests run the real main on a simulated machine.
 import server/scenarios { CommandResult, run_command, start_command }
-import ./samples { sample_rosters }
+import ./samples { sample_rosters, two_fives, two_twelves }
 
 // Runs a test's commands on a machine that has a short game in the file "game".
 fn with_tool(scene: fn()) {
@@ -20,7 +20,7 @@ const expected_plays = """
 
   Period 2
   Possession  Clock  Score  Team  Play
-  2 Owls             2-3    Owls  Tanaka #5 makes a three
+  2 Owls             2-3    Owls  Suzuki #5 makes a three
 
   """
 
@@ -68,27 +68,6 @@ test "a reader that goes away ends the tool with 141" with scenarios {
     expect process.wait_for_exit(1m) == 141
   })
 }
-
-// Both teams start with a 5 and a 23. Play begins on line 17.
-const two_fives = """
-  home Hawks
-  23 Okafor
-  11 Reyes
-  4 Diaz
-  5 Lin
-  32 Novak
-  12 Shaw
-
-  visitors Owls
-  23 Berg
-  5 Cole
-  7 Tanaka
-  10 Moss
-  44 Petit
-  8 Kim
-
-
-  """
 
 fn expect_account(section: Str, codes: Str, expected: Str) {
   with_tool(() => {
@@ -650,9 +629,6 @@ test "a field goal with no number isn't taken for a free throw that's due" with 
   reason = "a free throw is due for Hawks"
   expect_refusal("{two_fives}q1 j32 23m3 r11 7f11x2 +2\n", "line 17, code 6 (+2): {reason}")
 }
-
-// Both teams also have a 12 on the bench. Play begins on line 18.
-const two_twelves = two_fives.replace("8 Kim\n", "8 Kim\n12 Weber\n")
 
 test "a number written with # is refused, and isn't taken for a comment" with scenarios {
   five = "1\n2\n3\n4\n5\n"

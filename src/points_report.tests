@@ -9,10 +9,10 @@ test "points go to their scorers, and to the lineups on court at the basket or t
     Player      Points
     Okafor #23       0
     Reyes #11        0
-    Lin #1           3
-    Novak #2         2
+    Fox #1           3
+    Young #2         2
     Diaz #4          0
-    Shaw #3          2
+    Park #3          2
     Amari #30        0
     Total            7
 
@@ -25,12 +25,12 @@ test "points go to their scorers, and to the lineups on court at the basket or t
 
     Player     Points
     Berg #23        0
-    Cole #11        0
-    Tanaka #5       2
-    Moss #6         0
-    Petit #7        0
+    Hale #11        0
+    Suzuki #5       2
+    Wood #6         0
+    Dumas #7        0
     Quinn #4        3
-    Weber #30       0
+    Klein #30       0
     Total           5
 
     Lineup       Scored  Allowed  +/-

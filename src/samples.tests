@@ -6,27 +6,54 @@ import ./game_file
 import ./narrative
 import ./points_report
 
+// ---- Rosters ----
+// A player who's on more than one of these has the same team and number on each.
+
 // Both teams start with a 23 and an 11, and have a 30 on the bench. The home team's 4 starts, and
 // the visitors' doesn't. This takes 16 lines.
 pub const sample_rosters = """
   home Hawks
   23 Okafor
   11 Reyes
-  1 Lin
-  2 Novak
+  1 Fox
+  2 Young
   4 Diaz
-  3 Shaw
+  3 Park
   30 Amari
   visitors Owls
   23 Berg
-  11 Cole
-  5 Tanaka
-  6 Moss
-  7 Petit
+  11 Hale
+  5 Suzuki
+  6 Wood
+  7 Dumas
   4 Quinn
-  30 Weber
+  30 Klein
 
   """
+
+// The rosters of the owner's cases. Both teams start with a 5 and a 23. Play begins on line 17.
+pub const two_fives = """
+  home Hawks
+  23 Okafor
+  11 Reyes
+  4 Diaz
+  5 Lin
+  32 Novak
+  12 Shaw
+
+  visitors Owls
+  23 Berg
+  5 Cole
+  7 Tanaka
+  10 Moss
+  44 Petit
+  8 Kim
+
+
+  """
+
+// Both teams also have a 12 on the bench. Play begins on line 18.
+pub const two_twelves = two_fives.replace("8 Kim\n", "8 Kim\n12 Weber\n")
 
 // The explicit codes, read back in, give the same game.
 pub fn expect_round_trip(original: Game) {
