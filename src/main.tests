@@ -8,6 +8,20 @@ fn with_tool(scene: fn()) {
   scenarios.run(main, autostart: false, files: [("game", game_text)], scene)
 }
 
+pub fn expect_account(input: Str, expected: Str, options: Str = "") {
+  with_tool(() => {
+    expect run_command(options, input: input) == CommandResult { stdout: expected }
+  })
+}
+
+// A mistake in the game exits with 1, and prints no account.
+pub fn expect_refusal(input: Str, message: Str, options: Str = "") {
+  with_tool(() => {
+    expect run_command(options, input: input)
+      == CommandResult { exit_code: 1, stderr: "courtside: {message}\n" }
+  })
+}
+
 const expected_plays = """
   Hawks (home) against Owls
 
@@ -46,12 +60,8 @@ test "the whole account has every part, each under a heading" with scenarios {
 }
 
 test "a mistake on standard input exits with 1, and prints no account" with scenarios {
-  with_tool(() => {
-    expect run_command(each("", "-"), input: "{sample_rosters}q1 1+2 oops") == CommandResult {
-      exit_code: 1,
-      stderr: "courtside: line 17, code 3 (oops): this isn't a code\n",
-    }
-  })
+  input = "{sample_rosters}q1 1+2 oops"
+  expect_refusal(input, "line 17, code 3 (oops): this isn't a code", options: each("", "-"))
 }
 
 test "a file that can't be read exits with 2" with scenarios {
@@ -69,20 +79,6 @@ test "a reader that goes away ends the tool with 141" with scenarios {
   })
 }
 
-fn expect_account(section: Str, codes: Str, expected: Str) {
-  with_tool(() => {
-    expect run_command("--only {section}", input: "{two_fives}q1 {codes}\n")
-      == CommandResult { stdout: expected }
-  })
-}
-
-fn expect_refusal(input: Str, message: Str) {
-  with_tool(() => {
-    expect run_command("", input: input)
-      == CommandResult { exit_code: 1, stderr: "courtside: {message}\n" }
-  })
-}
-
 test "a foul as the basket goes in gives its free throws to the team that scored" with scenarios {
   expected = """
     Hawks (home) against Owls
@@ -97,7 +93,7 @@ test "a foul as the basket goes in gives its free throws to the team that scored
     2 Owls             4-2    Owls   Tanaka #7 makes a two
 
     """
-  expect_account("plays", "j32 11+2 &5f23x2 + + 7+2", expected)
+  expect_account("{two_fives}q1 j32 11+2 &5f23x2 + + 7+2\n", expected, options: "--only plays")
 }
 
 test "the explicit codes keep an &, except with x1" with scenarios {
@@ -109,11 +105,8 @@ test "the explicit codes keep an &, except with x1" with scenarios {
     h5fv23x2 v23+1 v23+1  # possession 4, Owls
 
     """
-  expect_account(
-    "codes",
-    "j32 11+2 &7ff11 + m 4+3 &10f4 4m2 r7 7+2 &5fx1 + 11+2 5f23x2 + +",
-    expected,
-  )
+  codes = "j32 11+2 &7ff11 + m 4+3 &10f4 4m2 r7 7+2 &5fx1 + 11+2 5f23x2 + +"
+  expect_account("{two_fives}q1 {codes}\n", expected, options: "--only codes")
 }
 
 test "a one-and-one that comes with a basket counts for the five at the foul" with scenarios {
@@ -150,7 +143,8 @@ test "a one-and-one that comes with a basket counts for the five at the foul" wi
     Total              3        3    0
 
     """
-  expect_account("points", "j32 11+2 &5fx1+1 12/4 23+1 m r7 7+3", expected)
+  codes = "j32 11+2 &5fx1+1 12/4 23+1 m r7 7+3"
+  expect_account("{two_fives}q1 {codes}\n", expected, options: "--only points")
 }
 
 test "& is refused after a miss" with scenarios {
@@ -171,7 +165,7 @@ test "a take foul's free throw is the fouled team's, and so is the ball" with sc
                        2-2    Owls   Tanaka #7 makes a two
 
     """
-  expect_account("plays", "j32 11+2 @9:00 5kf23 m 7+2", expected)
+  expect_account("{two_fives}q1 j32 11+2 @9:00 5kf23 m 7+2\n", expected, options: "--only plays")
 }
 
 test "anyone may shoot for a take foul or a technical one" with scenarios {
@@ -181,7 +175,8 @@ test "anyone may shoot for a take foul or a technical one" with scenarios {
     h4kfx1 v10+1 v10+3  # possession 2, Owls
 
     """
-  expect_account("codes", "j32 7kf4 11+1 vtfx2 11+1 4m1 htfx2 7+1 + 4+2 4kf 10+1 10+3", expected)
+  codes = "j32 7kf4 11+1 vtfx2 11+1 4m1 htfx2 7+1 + 4+2 4kf 10+1 10+3"
+  expect_account("{two_fives}q1 {codes}\n", expected, options: "--only codes")
 }
 
 test "a take foul over a loose ball needs a letter on shared numbers" with scenarios {
@@ -199,12 +194,8 @@ test "teams with the same name are refused at the second one's line" with scenar
 }
 
 test "a mark of 1000 minutes is a mistake in the game" with scenarios {
-  with_tool(() => {
-    expect run_command("--only plays", input: "{two_fives}q1 @1000:00 j32\n") == CommandResult {
-      exit_code: 1,
-      stderr: "courtside: line 17, code 2 (@1000:00): the clock has to be under 1000 minutes\n",
-    }
-  })
+  message = "line 17, code 2 (@1000:00): the clock has to be under 1000 minutes"
+  expect_refusal("{two_fives}q1 @1000:00 j32\n", message, options: "--only plays")
 }
 
 test "the box score has each player's counts and each lineup's ratings" with scenarios {
@@ -243,11 +234,8 @@ test "the box score has each player's counts and each lineup's ratings" with sce
     Total         2:15    3    3       5        5  166.7  166.7  0.0
 
     """
-  expect_account(
-    "box",
-    "@10:00 j32 23m3 r11 11+2a4 23+3a7 5ts10 10+2 32fx1 m rh5 4m2b44 rh @8:30 12/32 12+3a23 7m2 r12 @7:45",
-    expected,
-  )
+  codes = "@10:00 j32 23m3 r11 11+2a4 23+3a7 5ts10 10+2 32fx1 m rh5 4m2b44 rh @8:30 12/32 12+3a23 7m2 r12 @7:45"
+  expect_account("{two_fives}q1 {codes}\n", expected, options: "--only box")
 }
 
 test "the box score counts every kind of foul and free throw" with scenarios {
@@ -285,11 +273,8 @@ test "the box score counts every kind of foul and free throw" with scenarios {
     Total         0:00    2    3       1        6  50.0  200.0  -150.0
 
     """
-  expect_account(
-    "box",
-    "j32 23of7 t 11+2 &7ff11 + m 4m3 rv 4kf10 44+1 vtfx2 11+1 4m1 32tf 7m1 ts4 4m2 10f4x2 + +",
-    expected,
-  )
+  codes = "j32 23of7 t 11+2 &7ff11 + m 4m3 rv 4kf10 44+1 vtfx2 11+1 4m1 32tf 7m1 ts4 4m2 10f4x2 + +"
+  expect_account("{two_fives}q1 {codes}\n", expected, options: "--only box")
 }
 
 test "a substitution between free throws happens at the latest mark" with scenarios {
@@ -330,11 +315,8 @@ test "a substitution between free throws happens at the latest mark" with scenar
     Total         1:10    1    2       3        3  300.0  150.0  +150.0
 
     """
-  expect_account(
-    "box",
-    "@10:00 j32 @9:40 7f11x2 + 12/4 8/7 m r8 8+3 @9:00 10f11 4/32 4+2 @8:50",
-    expected,
-  )
+  codes = "@10:00 j32 @9:40 7f11x2 + 12/4 8/7 m r8 8+3 @9:00 10f11 4/32 4+2 @8:50"
+  expect_account("{two_fives}q1 {codes}\n", expected, options: "--only box")
 }
 
 test "a period runs on to 0:00 only if another follows it" with scenarios {
@@ -374,11 +356,8 @@ test "a period runs on to 0:00 only if another follows it" with scenarios {
     Total         10:15    2    2       2        4  100.0  200.0  -100.0
 
     """
-  expect_account(
-    "box",
-    "j32 11+2 @9:30 7+2 @0:04.5 12/4\nq2 @10:00 4/12 8/7 7/10 8m2 r4 @9:15 4+2",
-    expected,
-  )
+  codes = "j32 11+2 @9:30 7+2 @0:04.5 12/4\nq2 @10:00 4/12 8/7 7/10 8m2 r4 @9:15 4+2"
+  expect_account("{two_fives}q1 {codes}\n", expected, options: "--only box")
 }
 
 test "a rating's half is rounded up" with scenarios {
@@ -416,7 +395,8 @@ test "a rating's half is rounded up" with scenarios {
     Total         0:00   15   16       2        1  13.3   6.3  +7.0
 
     """
-  expect_account("box", "j32 7f11x2 m + 7+2{" t".repeat(29)}", expected)
+  codes = "j32 7f11x2 m + 7+2{" t".repeat(29)}"
+  expect_account("{two_fives}q1 {codes}\n", expected, options: "--only box")
 }
 
 test "the box score comes last in the whole account" with scenarios {
@@ -504,18 +484,13 @@ test "the box score comes last in the whole account" with scenarios {
     Total         0:12    0    1       1        2     -  200.0    -
 
     """
-  with_tool(() => {
-    expect run_command("", input: "{two_fives}q1 @10:00 htf 7+1 12/4 j32 11+2 @9:48\n")
-      == CommandResult { stdout: expected }
-  })
+  expect_account("{two_fives}q1 @10:00 htf 7+1 12/4 j32 11+2 @9:48\n", expected)
 }
 
 test "a game with a mistake has no box score" with scenarios {
   reason = "it could be either team, so write rh5 for Hawks or rv5 for Owls"
-  with_tool(() => {
-    expect run_command("--only box", input: "{two_fives}q1 @10:00 j32 11m2 r5 @9:40\n")
-      == CommandResult { exit_code: 1, stderr: "courtside: line 17, code 5 (r5): {reason}\n" }
-  })
+  input = "{two_fives}q1 @10:00 j32 11m2 r5 @9:40\n"
+  expect_refusal(input, "line 17, code 5 (r5): {reason}", options: "--only box")
 }
 
 test "a put-back and a breakaway need no number" with scenarios {
@@ -534,7 +509,8 @@ test "a put-back and a breakaway need no number" with scenarios {
     3 Hawks            4-0    Hawks  Diaz #4 makes a two
 
     """
-  expect_account("plays", "@10:00 j32 23m3 r11 m2 r11 +2 @9:31 7ts4 +2", expected)
+  codes = "@10:00 j32 23m3 r11 m2 r11 +2 @9:31 7ts4 +2"
+  expect_account("{two_fives}q1 {codes}\n", expected, options: "--only plays")
 }
 
 test "the explicit codes name the shooter of a field goal with no number" with scenarios {
@@ -547,7 +523,8 @@ test "the explicit codes name the shooter of a field goal with no number" with s
     h5+3ah11  # possession 5, Hawks
 
     """
-  expect_account("codes", "j32 m3 rv5 m2b5 rh23 h+2a4 10ts5 +3a11", expected)
+  codes = "j32 m3 rv5 m2b5 rh23 h+2a4 10ts5 +3a11"
+  expect_account("{two_fives}q1 {codes}\n", expected, options: "--only codes")
 }
 
 test "a foul may come with a basket that has no number" with scenarios {
@@ -571,7 +548,8 @@ test "a foul may come with a basket that has no number" with scenarios {
     2 Owls                    Owls   Moss #10 misses a three
 
     """
-  expect_account("plays", "j32 4m2 r32 +2 44fx1 m r11 +2 &7f4x2 +1 m1 r10 M3", expected)
+  codes = "j32 4m2 r32 +2 44fx1 m r11 +2 &7f4x2 +1 m1 r10 M3"
+  expect_account("{two_fives}q1 {codes}\n", expected, options: "--only plays")
 }
 
 test "a put-back counts for the five on court after late marks and substitutions" with scenarios {
@@ -611,11 +589,8 @@ test "a put-back counts for the five on court after late marks and substitutions
     Total         1:00    1    1       2        3  200.0  300.0  -100.0
 
     """
-  expect_account(
-    "box",
-    "@10:00 j32 7f4x2 + m r11 @9:40 12/4 8/7 +2 @9:20 10m3 r8 +2 @9:00",
-    expected,
-  )
+  codes = "@10:00 j32 7f4x2 + m r11 @9:40 12/4 8/7 +2 @9:20 10m3 r8 +2 @9:00"
+  expect_account("{two_fives}q1 {codes}\n", expected, options: "--only box")
 }
 
 test "a shot needs its number after a team rebound, a technical or a new period" with scenarios {
@@ -678,10 +653,7 @@ test "comments, a team's digits and the codes that refusals offer are accepted" 
     h4m2 rh11 h12/h11 h11/h12 h11+2 &v10fh11x2 h11+1 h11+1  # possession 3, 76ers
 
     """
-  with_tool(() => {
-    expect run_command("--only codes", input: "{commented}q1 {codes}\n")
-      == CommandResult { stdout: expected }
-  })
+  expect_account("{commented}q1 {codes}\n", expected, options: "--only codes")
 }
 
 test "the play-by-play has words for fouls, team plays and a new five" with scenarios {
@@ -710,10 +682,7 @@ test "the play-by-play has words for fouls, team plays and a new five" with scen
 
     """
   codes = "jv 7of4 10f4x1+1 + htf 44+1 m rh t @0:03.4 7m3b32\nq2 h=12,32,5,4,23 5ff12x1 + 12+3"
-  with_tool(() => {
-    expect run_command("--only plays", input: "{two_twelves}q1 {codes}\n")
-      == CommandResult { stdout: expected }
-  })
+  expect_account("{two_twelves}q1 {codes}\n", expected, options: "--only plays")
 }
 
 test "the points part lists the fives that played, in the order that they did" with scenarios {
@@ -754,10 +723,7 @@ test "the points part lists the fives that played, in the order that they did" w
 
     """
   codes = "@10:00 @9:00 12/4 j32 11+2 @8:00 4/12 7+3 8/7 12/10 44f11x2 + 12/32 + 32/12 8m2 r4 @8:00 12/11 12+2 @5:00"
-  with_tool(() => {
-    expect run_command("--only points", input: "{two_twelves}q1 {codes}\n")
-      == CommandResult { stdout: expected }
-  })
+  expect_account("{two_twelves}q1 {codes}\n", expected, options: "--only points")
 }
 
 test "the box score lists the fives with time or a play, most minutes first" with scenarios {
@@ -800,10 +766,7 @@ test "the box score lists the fives with time or a play, most minutes first" wit
 
     """
   codes = "@10:00 @9:00 12/4 j32 11+2 @8:00 4/12 7+3 8/7 12/10 44f11x2 + 12/32 + 32/12 8m2 r4 @8:00 12/11 12+2 @5:00"
-  with_tool(() => {
-    expect run_command("--only box", input: "{two_twelves}q1 {codes}\n")
-      == CommandResult { stdout: expected }
-  })
+  expect_account("{two_twelves}q1 {codes}\n", expected, options: "--only box")
 }
 
 test "a named file may have any capitals, spacing and line breaks" with scenarios {
