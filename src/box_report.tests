@@ -1,9 +1,8 @@
-import ./game_file
-import ./samples { sample_rosters }
+import ./samples { sample_game }
 
 // Returns the rows below the headings of the box score's nth block, with their cells single-spaced.
 fn rows_of(codes: Str, block: Size) -> List<Text> {
-  text = report(game_file.read("{sample_rosters}q1 {codes}"))
+  text = report(sample_game(codes))
   text.split_text("\n\n").list()[block].lines()[1..].map(line => line.words().list().join(" "))
 }
 

@@ -1,14 +1,7 @@
 import random
-import ./samples { expect_round_trip, sample_rosters }
-
-// Returns what's wrong with a file.
-fn mistake_in_file(text: Str) -> Text {
-  _ = read(text) catch mistake { return mistake.message() }
-  "no mistake"
+import ./samples {
+  expect_round_trip, mistake_in, mistake_in_file, reason_for, sample_game, sample_rosters,
 }
-
-// Returns what's wrong with a game that has these codes, which start on line 17.
-fn mistake_in(text: Str) -> Text { mistake_in_file(sample_rosters + text) }
 
 test "a mistake is reported with its place and its reason" {
   expect mistake_in("q1 jh\n23m3 r11")
@@ -21,9 +14,6 @@ test "a mistake is reported with its place and its reason" {
   expect mistake_in("4 Again") == "line 17: this team already has a number 4"
   expect mistake_in_file("") == "there's no \"home\" roster"
 }
-
-// Returns why the last of these codes is refused.
-fn reason_for(codes: Str) -> Text { mistake_in("q1 {codes}").cut_text("): ").1 else "no mistake" }
 
 test reason_for {
   "h1/2"       => "1 is already on court for Hawks"
@@ -63,7 +53,7 @@ test "the rest of a field goal with no number has to fit its shooter" {
   expect reason_for("jh23 +2a5") == "5 isn't on court for Hawks"
   expect reason_for("jh23 m2b1") == "1 isn't on court for Owls"
   expect reason_for("jh23 +2a23") == "it needs two different players"
-  expect reason_for("jh23 m2b23") == "no mistake"
+  expect reason_for("jh23 m2b23") is none
   expect reason_for("jh23 3/23 +2")
     == "23 isn't on court for Hawks, so the shooter's number is needed"
       + "; if the shot was 23's, put it before the lineup change"
@@ -79,7 +69,7 @@ test "a technical foul that could be on a bench player is offered as the bench's
 
 test "the other team's bench matters only to a technical foul with no letter" {
   expect reason_for(each("h4tf", "1tf", "3/1 3tf", "4f", "4ff", "4kf", "4of", "j4", "5m2 r4"))
-    == "no mistake"
+    is none
   expect reason_for("v4tf") == "4 isn't on court for Owls"
   expect reason_for("30tf") == "30 isn't on court for Hawks, and 30 isn't on court for Owls"
   expect reason_for("3tf") == "3 isn't on court for Hawks, and 3 isn't on court for Owls"
@@ -99,16 +89,15 @@ test "& isn't offered where it would be refused too" {
     "jv 5f1", "1+2 5f3", "1+2 q2 jv 5f1", "1+2 htf 5f1", "1+2 5kf1", "1+2 5of1x2", "1+2 1fx1",
     "1+2 &1f", "5f1x2 + q2",
   ] {
-    reason = reason_for(text)
-    expect reason != "no mistake" and not reason.contains("write &")
+    expect reason_for(text) is some(reason) and not reason.contains("write &")
   }
 }
 
 test "periods come in order, and each starts with nobody holding the ball" {
   expect mistake_in("q2") == "line 17, code 1 (q2): the next period is q1"
   expect mistake_in("q1 q1") == "line 17, code 2 (q1): the next period is q2"
-  expect mistake_in("q1 1+2 q2 1m2 q3 5+2 q4 q5") == "no mistake"
-  expect mistake_in("q1 1m2 q2 r1") != "no mistake"
+  expect mistake_in("q1 1+2 q2 1m2 q3 5+2 q4 q5") is none
+  expect mistake_in("q1 1m2 q2 r1") is not none
 }
 
 test "comments, blank lines and Windows line endings are skipped" {
@@ -176,22 +165,22 @@ test "a file that runs on from any player's name is refused at that line" {
   (index, gap) = (each(1..16), each("", " ", "\t", ", ", "\u{a0}"))
   if lines[index].starts_with("visitors") { return }
   joined = lines[..=index].join("\n") + gap + lines[index + 1..].join(gap)
-  expect mistake_in_file(joined).starts_with("line {index + 1}: ")
+  expect mistake_in_file(joined) is some(message) and message.starts_with("line {index + 1}: ")
 }
 
 test "rosters alone are a game that hasn't started" { expect read(sample_rosters).periods == [] }
 
 test "the clock only runs down within a period" {
-  expect mistake_in("q1 @10:00 @9:59 @9:59 @0:00.1 @0:00 q2 @10:00") == "no mistake"
+  expect mistake_in("q1 @10:00 @9:59 @9:59 @0:00.1 @0:00 q2 @10:00") is none
   expect mistake_in("q1 @0:03.4 @0:03.5")
     == "line 17, code 3 (@0:03.5): the clock was already down to 0:03.4 in this period"
-  expect mistake_in("q1 @9:59 @10:00") != "no mistake"
+  expect mistake_in("q1 @9:59 @10:00") is not none
 }
 
 // Returns each stint's tenths, and which of the home team's 1 and 3 is credited with them.
 fn stints_for(codes: Str) -> Text {
   var stints = List<Text>()
-  for period in read("{sample_rosters}q1 {codes}").periods {
+  for period in sample_game(codes).periods {
     for entry in period.entries {
       :stint(stint) = entry else continue
       stints.push("{stint.tenths} to {if stint.lineups.home.has("1") { 1 } else { 3 }}")
@@ -248,7 +237,7 @@ fn expect_suggestions_work(game: Game, readings: Both<Play>) {
 
 // This keeps whichever random codes are accepted, so it reaches games that no simulation would.
 test "any game that's accepted reads back the same from its explicit codes" (seed: u64) {
-  var rng = random.new(seed), game = read("{sample_rosters}q1")
+  var rng = random.new(seed), game = sample_game("")
   for _ in 0..300 {
     word = if rng.below(40) == 0 { "q{game.periods.size + 1}" } else { random_code(edit rng) }
     game.add(word) catch e {
@@ -263,7 +252,7 @@ test "any game that's accepted reads back the same from its explicit codes" (see
 // Checks a refusal's advice as the analyst would, by typing it in place of the refused word.
 fn expect_sound_advice(before: Str, word: Str, reason: Str) {
   (cause, with_ampersand) = reason.cut_text("; if it came with the score, write ")
-  if reason_for("{before} &{word}") == "no mistake" {
+  if reason_for("{before} &{word}") is none {
     expect with_ampersand == "&{word}"
   } else {
     expect with_ampersand is none
@@ -271,7 +260,7 @@ fn expect_sound_advice(before: Str, word: Str, reason: Str) {
 
   if cause.strip_prefix("it could be either team, so write ") is some(choice) {
     for offered in choice.trim_suffix(" for Owls").split_text(" for Hawks or ") {
-      expect reason_for("{before} {offered}") == "no mistake"
+      expect reason_for("{before} {offered}") is none
     }
   }
 }
@@ -281,11 +270,10 @@ test "a refusal offers & just when that would do, and any code it offers is acce
   for _ in 0..100 {
     code = random_code(edit rng)
     word = if rng.below(4) == 0 { code.upper_ascii() } else { code }
-    reason = reason_for("{before} {word}")
-    if reason == "no mistake" {
-      before.add(" {word}")
-    } else {
+    if reason_for("{before} {word}") is some(reason) {
       expect_sound_advice(before, word, reason)
+    } else {
+      before.add(" {word}")
     }
   }
 }
@@ -295,19 +283,18 @@ test "a shot can be credited to whoever got the ball, after any lineup changes" 
   (got_ball, number) =
     [("jh23", "23"), ("1m2 rh11", "11"), ("1m2 rv11", "11"), ("1ts23", "23")][rng.below(4)]
   shot = ["+2", "+3", "m2", "m3"][rng.below(4)]
-  meant = read("{sample_rosters}q1 {got_ball} {shot}").plays().last()?.explicit_code()
+  meant = sample_game("{got_ball} {shot}").plays().last()?.explicit_code()
   for _ in 0..12 {
     shapes = ["30/23", "23/30", "30/11", "11/30", "=1,2,3,4,30", "=4,5,6,7,30", "=23,11,4,30,1"]
     change = ["h", "v"][rng.below(2)] + shapes[rng.below(shapes.size)]
-    if reason_for("{got_ball} {changes} {change}") == "no mistake" { changes.add(" {change}") }
+    if reason_for("{got_ball} {changes} {change}") is none { changes.add(" {change}") }
 
     var typed = "{got_ball} {changes} {shot}"
-    reason = reason_for(typed)
-    if reason != "no mistake" {
+    if reason_for(typed) is some(reason) {
       expect reason.cut(';').1 == " if the shot was {number}'s, put it before the lineup change"
       typed = "{got_ball} {shot} {changes}"
     }
 
-    expect read("{sample_rosters}q1 {typed}").plays().any(play => play.explicit_code() == meant)
+    expect sample_game(typed).plays().any(play => play.explicit_code() == meant)
   }
 }

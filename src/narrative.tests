@@ -1,9 +1,8 @@
-import ./game_file
-import ./samples { sample_rosters }
+import ./samples { sample_game }
 
 // Returns the description of the last of these plays.
 fn last_described(codes: Str) -> Text {
-  account = game_file.read("{sample_rosters}q1 {codes}")
+  account = sample_game(codes)
   some(:play(play)) = account.periods[0].entries.last() else panic("a test ends with a play")
   describe(play, account.rosters())
 }
@@ -34,6 +33,6 @@ expect last_described("htf") == "The bench commits a technical foul, for 1 free 
 expect last_described("htf 5+1") == "Suzuki #5 makes technical free throw 1 of 1"
 
 test "a play has the latest mark before it, and a mark after a period's last play isn't shown" {
-  text = report(game_file.read("{sample_rosters}q1 @9:00 @8:00 1+2 @7:00 q2 5+2"))
+  text = report(sample_game("@9:00 @8:00 1+2 @7:00 q2 5+2"))
   expect text.contains("8:00") and not text.contains("9:00") and not text.contains("7:00")
 }

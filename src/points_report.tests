@@ -1,9 +1,8 @@
-import ./game_file
-import ./samples { sample_rosters }
+import ./samples { sample_game }
 
 test "points go to their scorers, and to the lineups on court at the basket or the foul" {
-  codes = "q1 1+3 5+2 5f2x2 + 3/1 30/4 + 5m2 r3 3+2 4/5 1/3 4/30 4+3 q2 v=4,5,6,7,30 1t"
-  expect report(game_file.read(sample_rosters + codes)) == """
+  codes = "1+3 5+2 5f2x2 + 3/1 30/4 + 5m2 r3 3+2 4/5 1/3 4/30 4+3 q2 v=4,5,6,7,30 1t"
+  expect report(sample_game(codes)) == """
     Hawks: 7 points in 4 possessions
 
     Player      Points

@@ -55,6 +55,26 @@ pub const two_fives = """
 // Both teams also have a 12 on the bench. Play begins on line 18.
 pub const two_twelves = two_fives.replace("8 Kim\n", "8 Kim\n12 Weber\n")
 
+// ---- Games ----
+
+// Returns the game that has these codes after `sample_rosters` and q1.
+pub fn sample_game(codes: Str) -> Game { game_file.read("{sample_rosters}q1 {codes}") }
+
+// Returns why that game is refused, without the place, or none if it's accepted.
+pub fn reason_for(codes: Str) -> Text? {
+  _ = sample_game(codes) catch mistake { return mistake.reason }
+  none
+}
+
+// Returns what's wrong with a file and where, or none if it's accepted.
+pub fn mistake_in_file(text: Str) -> Text? {
+  _ = game_file.read(text) catch mistake { return mistake.message() }
+  none
+}
+
+// The same for these lines after `sample_rosters`, so the first of them is line 17.
+pub fn mistake_in(lines: Str) -> Text? { mistake_in_file(sample_rosters + lines) }
+
 // The explicit codes, read back in, give the same game.
 pub fn expect_round_trip(original: Game) {
   codes = explicit.report(original)

@@ -1,9 +1,8 @@
-import ./game_file
-import ./samples { sample_rosters }
+import ./samples { sample_game }
 
 // Returns a word for each thing that's counted for the home team, and whose it is.
 fn counted_for(codes: Str) -> Text {
-  tallies = Tallies.of(game_file.read("{sample_rosters}q1 {codes}").plays(), :home)
+  tallies = Tallies.of(sample_game(codes).plays(), :home)
   var text = ""
   for (player, stat), count in tallies.counts {
     text.add("{player else "team"}:{stat.name} ".repeat(count))
