@@ -54,6 +54,7 @@ type Simulation {
 
 fn Simulation.one_in(edit self, n: Int) -> Bool { @rng.below(n) == 0 }
 fn Simulation.anyone(edit self, team: Int) -> Text { @on_court[team][@rng.below(5)] }
+fn Simulation.defense(self) -> Int { 1 - @offense }
 
 // Returns each team's five, in the order of its roster.
 fn Simulation.fives(self) -> List<Text> {
@@ -267,7 +268,7 @@ fn Simulation.free_throws(edit self, trip: Trip) -> Bool {
 // Returns true if the offense keeps the ball.
 fn Simulation.and_one(edit self, scorer: Text) -> Bool {
   @maybe_interrupt()
-  defense = 1 - @offense
+  defense = @defense()
   defender = @anyone(defense)
   shooter: Text? = if @on_court[@offense].has(scorer) { scorer } else { none }
   on = if shooter is none { "" } else { "{letters[@offense]}{scorer}" }
@@ -279,7 +280,7 @@ fn Simulation.and_one(edit self, scorer: Text) -> Bool {
 // The defense fouls anyone as a basket goes in. Returns true if the offense keeps the ball.
 fn Simulation.foul_with_basket(edit self) -> Bool {
   @maybe_interrupt()
-  defense = 1 - @offense
+  defense = @defense()
   defender = @anyone(defense)
   fouled: Text? = if @one_in(3) { none } else { @anyone(@offense) }
   (kind, award) = [("f", ""), ("f", "2"), ("f", "3"), ("f", "1+1"), ("ff", "2")][@rng.below(5)]
@@ -296,88 +297,130 @@ fn Simulation.foul_with_basket(edit self) -> Bool {
   kind == "ff" or (not is_made and @rebound())
 }
 
-// Plays one attack, and returns true if the same team has the ball after it.
+// The ways that an attack can go. One with twice the weight comes twice as often.
+table Attack     | weight: Int {
+  basket         | 3
+  miss           | 2
+  block          | 1
+  steal          | 1
+  turnover       | 1
+  common_foul    | 1
+  shooting_foul  | 1
+  flagrant_foul  | 1
+  held_ball      | 1
+  take_foul      | 1
+  technical_foul | 1
+}
+
+// The player with the ball and a defender, with their teams' letters.
+data Matchup { player: Text, defender: Text, own: Text, opposing: Text }
+
+// Plays one attack. This and each kind of attack return true if the offense keeps the ball.
 fn Simulation.attack(edit self) -> Bool {
-  offense = @offense
-  defense = 1 - offense
-  var player = @anyone(offense)
-  if @one_in(2) and @just_got_ball is some(number) and @on_court[offense].has(number) {
-    player = number
-  }
-
-  shooter = if player == @just_got_ball { "" } else { player }
-  defender = @anyone(defense)
-  (own, opposing) = (letters[offense], letters[defense])
+  matchup = @pick_matchup()
   value = 2 + @rng.below(2)
-  match @rng.below(14) {
-    0..=2 => {
-      passer = @anyone(offense)
-      (typed_assist, assist) = if passer == player {
-        ("", "")
-      } else {
-        ("a{passer}", "a{own}{passer}")
-      }
-
-      @write_play(offense, "{shooter}+{value}{typed_assist}", "{own}{player}+{value}{assist}")
-      @score(Score { team: offense, scorer: player, points: value, fives: @fives() })
-      if @one_in(4) { @and_one(player) } else { @one_in(3) and @foul_with_basket() }
-    }
-    3..=4 => {
-      @write_play(offense, "{shooter}m{value}", "{own}{player}m{value}")
-      @rebound()
-    }
-    5 => {
-      @write_play(offense, "{shooter}m2b{defender}", "{own}{player}m2b{opposing}{defender}")
-      @rebound()
-    }
-    6 => {
-      @write_play(offense, "{player}ts{defender}", "{own}{player}ts{opposing}{defender}")
-      @just_got_ball = defender
-      false
-    }
-    7 => {
-      code = ["t", "{player}t", "{player}of"][@rng.below(3)]
-      @write_play(offense, code, "{own}{code}")
-      false
-    }
-    8 => {
-      @write_play(defense, "{defender}f", "{opposing}{defender}f")
-      true
-    }
-    9 => {
-      award = ["2", "3", "1+1"][@rng.below(3)]
-      @write_play(
-        defense,
-        "{defender}f{player}x{award}",
-        "{opposing}{defender}f{own}{player}x{award}",
-      )
-      not @go_to_the_line(player, award) and @rebound()
-    }
-    10 => {
-      letter = @letter_if_shared(defense, defender)
-      @write_play(defense, "{letter}{defender}ff{player}", "{opposing}{defender}ff{own}{player}x2")
-      _ = @go_to_the_line(player, "2")
-      true
-    }
-    11 => @jump_ball(@rng.below(2))
-    12 => {
-      @write_play(defense, "{defender}kf{player}", "{opposing}{defender}kf{own}{player}x1")
-      trip = Trip {
-        team: offense,
-        shooter: player,
-        award: "1",
-        fives: @fives(),
-        anyone_shoots: true,
-      }
-
-      _ = @free_throws(trip)
-      true
-    }
-    else => {
+  choices = Attack.all.flat_map(attack => List.filled(attack.weight, attack))
+  match choices[@rng.below(choices.size)] {
+    :basket => @basket(matchup, value)
+    :miss => @miss(matchup, value)
+    :block => @block(matchup)
+    :steal => @steal(matchup)
+    :turnover => @turnover(matchup)
+    :common_foul => @common_foul(matchup)
+    :shooting_foul => @shooting_foul(matchup)
+    :flagrant_foul => @flagrant_foul(matchup)
+    :held_ball => @jump_ball(@rng.below(2))
+    :take_foul => @take_foul(matchup)
+    :technical_foul => {
       @technical_fouls()
       true
     }
   }
+}
+
+// Whoever just got the ball is favored, so that many field goals need no number.
+fn Simulation.pick_matchup(edit self) -> Matchup {
+  var player = @anyone(@offense)
+  if @one_in(2) and @just_got_ball is some(number) and @on_court[@offense].has(number) {
+    player = number
+  }
+
+  defender = @anyone(@defense())
+  Matchup { player, defender, own: letters[@offense], opposing: letters[@defense()] }
+}
+
+// The analyst leaves out the number of a shooter who just got the ball.
+fn Simulation.typed_shooter(self, player: Text) -> Text {
+  if player == @just_got_ball { "" } else { player }
+}
+
+fn Simulation.basket(edit self, matchup: Matchup, value: Int) -> Bool {
+  Matchup { player, own, .. } = matchup
+  passer = @anyone(@offense)
+  (typed_assist, assist) = if passer == player { ("", "") } else { ("a{passer}", "a{own}{passer}") }
+  typed = "{@typed_shooter(player)}+{value}{typed_assist}"
+  @write_play(@offense, typed, "{own}{player}+{value}{assist}")
+  @score(Score { team: @offense, scorer: player, points: value, fives: @fives() })
+  if @one_in(4) { @and_one(player) } else { @one_in(3) and @foul_with_basket() }
+}
+
+fn Simulation.miss(edit self, matchup: Matchup, value: Int) -> Bool {
+  Matchup { player, own, .. } = matchup
+  @write_play(@offense, "{@typed_shooter(player)}m{value}", "{own}{player}m{value}")
+  @rebound()
+}
+
+fn Simulation.block(edit self, matchup: Matchup) -> Bool {
+  Matchup { player, defender, own, opposing } = matchup
+  typed = "{@typed_shooter(player)}m2b{defender}"
+  @write_play(@offense, typed, "{own}{player}m2b{opposing}{defender}")
+  @rebound()
+}
+
+fn Simulation.steal(edit self, matchup: Matchup) -> Bool {
+  Matchup { player, defender, own, opposing } = matchup
+  @write_play(@offense, "{player}ts{defender}", "{own}{player}ts{opposing}{defender}")
+  @just_got_ball = defender
+  false
+}
+
+// It's the team's, the player's, or an offensive foul.
+fn Simulation.turnover(edit self, matchup: Matchup) -> Bool {
+  Matchup { player, own, .. } = matchup
+  code = ["t", "{player}t", "{player}of"][@rng.below(3)]
+  @write_play(@offense, code, "{own}{code}")
+  false
+}
+
+fn Simulation.common_foul(edit self, matchup: Matchup) -> Bool {
+  Matchup { defender, opposing, .. } = matchup
+  @write_play(@defense(), "{defender}f", "{opposing}{defender}f")
+  true
+}
+
+fn Simulation.shooting_foul(edit self, matchup: Matchup) -> Bool {
+  Matchup { player, defender, own, opposing } = matchup
+  award = ["2", "3", "1+1"][@rng.below(3)]
+  typed = "{defender}f{player}x{award}"
+  @write_play(@defense(), typed, "{opposing}{defender}f{own}{player}x{award}")
+  not @go_to_the_line(player, award) and @rebound()
+}
+
+// Either team can commit one, so the ball doesn't settle a shared number.
+fn Simulation.flagrant_foul(edit self, matchup: Matchup) -> Bool {
+  Matchup { player, defender, own, opposing } = matchup
+  typed = "{@letter_if_shared(@defense(), defender)}{defender}ff{player}"
+  @write_play(@defense(), typed, "{opposing}{defender}ff{own}{player}x2")
+  _ = @go_to_the_line(player, "2")
+  true
+}
+
+fn Simulation.take_foul(edit self, matchup: Matchup) -> Bool {
+  Matchup { player, defender, own, opposing } = matchup
+  @write_play(@defense(), "{defender}kf{player}", "{opposing}{defender}kf{own}{player}x1")
+  trip = Trip { team: @offense, shooter: player, award: "1", fives: @fives(), anyone_shoots: true }
+  _ = @free_throws(trip)
+  true
 }
 
 fn Simulation.begin_possession(edit self) {
@@ -410,7 +453,7 @@ fn Simulation.play_period(edit self, number: Int) {
       keeps_ball = @attack()
     }
 
-    @offense = 1 - @offense
+    @offense = @defense()
   }
 
   // A miss at the buzzer has no rebound, and a mark after the last play is beside none.
