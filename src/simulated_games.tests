@@ -18,6 +18,21 @@ const rosters: List<List<Text>> = [
 data Score { team: Int, scorer: Text, points: Int, fives: List<Text> }
 data Stint { tenths: Int, fives: List<Text> }
 
+// What the box score counts. A shot is known by its points, so a free throw has 1.
+type Deed =
+  | made(points: Int)
+  | missed(points: Int)
+  | rebound(is_offensive: Bool)
+  | assist
+  | steal
+  | block
+  | turnover
+  | personal_foul
+  | technical_foul
+
+// An empty number stands for the team as a whole.
+data Credit { team: Int, number: Text, deed: Deed }
+
 // The free throws for one foul. There's no shooter if the foul's code named none.
 data Trip {
   team: Int,
@@ -47,7 +62,7 @@ type Simulation {
   stints: List<Stint> = [],
   timed_or_used_fives: List<List<Text>> = [[], []],
   closing_fives: List<List<Text>> = [],  // who is credited with each possession
-  rebounds: List<(Text, Bool)> = [],     // who got each one, and whether it was offensive
+  credits: List<Credit> = [],
   margins: List<Margin> = [],
   unshown_possession: Text = "",  // it's shown beside its first play
 }
@@ -65,6 +80,8 @@ fn Simulation.fives(self) -> List<Text> {
 fn Simulation.letter_if_shared(self, team: Int, number: Text) -> Text {
   if @on_court[1 - team].has(number) { letters[team] } else { "" }
 }
+
+// ---- Writing the game down ----
 
 fn Simulation.write_mark(edit self, mark: Str) {
   @typed.push(mark)
@@ -101,12 +118,12 @@ fn Simulation.write(edit self, team: Int, typed: Str, spelled_out: Str, in_posse
 }
 
 // Writes a play that's credited to the players who are on court now.
-fn Simulation.write_play(
+fn Simulation.write_for_fives(
   edit self,
   team: Int,
   typed: Str,
   spelled_out: Str,
-  in_possession: Bool = true,
+  in_possession: Bool,
 ) {
   @write(team, typed, spelled_out, in_possession)
   @just_got_ball = none
@@ -114,11 +131,17 @@ fn Simulation.write_play(
     @used_fives[side].push_unique(five)
     @timed_or_used_fives[side].push_unique(five)
   }
+}
 
-  // A free throw needn't do this, since here it's always in its foul's possession.
-  if in_possession and not typed.starts_with("r") {
-    @closing_fives[@possessions.size - 1] = @fives()
-  }
+// The same, and those players get the possession too, unless a later play takes it from them. A
+// rebound never does that. A free throw needn't, since here it's always in its foul's possession.
+fn Simulation.write_play(edit self, team: Int, typed: Str, spelled_out: Str) {
+  @write_for_fives(team, typed, spelled_out, in_possession: true)
+  @closing_fives[@possessions.size - 1] = @fives()
+}
+
+fn Simulation.credit(edit self, team: Int, number: Str, deed: Deed) {
+  @credits.push(Credit { team, number, deed })
 }
 
 // Credits the play that was just written.
@@ -127,6 +150,8 @@ fn Simulation.score(edit self, take score: Score) {
   totals = [0, 1].map(team => @scores.sum(it => if it.team == team { it.points } else { 0 }))
   @margins[@margins.size - 1].score = "{totals[0]}-{totals[1]}"
 }
+
+// ---- Lineup changes and technical fouls ----
 
 fn Simulation.maybe_substitute(edit self) {
   while @one_in(3) {
@@ -173,7 +198,8 @@ fn Simulation.call_technical(edit self) {
   needed_letter = if number.is_empty() or rosters[1 - team].has(number) { letter } else { "" }
   award = ["0", "1", "1", "2"][@rng.below(4)]
   typed = "{needed_letter}{number}tf{if award == "1" { "" } else { "x{award}" }}"
-  @write_play(team, typed, "{letter}{number}tfx{award}", in_possession: false)
+  @write_for_fives(team, typed, "{letter}{number}tfx{award}", in_possession: false)
+  @credit(team, number, :technical_foul)
   trip = Trip {
     team: 1 - team,
     shooter: none,
@@ -191,6 +217,8 @@ fn Simulation.technical_fouls(edit self) {
   @call_technical()
   while not @technicals_due.is_empty() { _ = @free_throws(@technicals_due.remove(0)) }
 }
+
+// ---- Loose balls, free throws and fouls on a basket ----
 
 // Returns true if the offense keeps the ball.
 fn Simulation.jump_ball(edit self, team: Int) -> Bool {
@@ -213,18 +241,20 @@ fn Simulation.rebound(edit self) -> Bool {
   number = @anyone(team)
   letter = letters[team]
   if @one_in(5) {
-    @write_play(team, "r{letter}", "r{letter}")
-    @rebounds.push((letter, team == @offense))
+    @write_for_fives(team, "r{letter}", "r{letter}", in_possession: true)
+    @credit(team, "", :rebound(is_offensive: team == @offense))
   } else if @one_in(5) {
     // A foul in the fight for the ball gives it to the other team.
     @write_play(team, "{@letter_if_shared(team, number)}{number}f", "{letter}{number}f")
+    @credit(team, number, :personal_foul)
     return team != @offense
   } else if @one_in(5) {
     return @jump_ball(team)
   } else {
-    @write_play(team, "r{@letter_if_shared(team, number)}{number}", "r{letter}{number}")
+    typed = "r{@letter_if_shared(team, number)}{number}"
+    @write_for_fives(team, typed, "r{letter}{number}", in_possession: true)
+    @credit(team, number, :rebound(is_offensive: team == @offense))
     @just_got_ball = number
-    @rebounds.push(("{letter}{number}", team == @offense))
   }
 
   team == @offense
@@ -255,6 +285,7 @@ fn Simulation.free_throws(edit self, trip: Trip) -> Bool {
     mark = if is_made { "+" } else { "m" }
     typed = if known == shooter { mark } else { "{shooter}{mark}1" }
     @write(trip.team, typed, "{letters[trip.team]}{shooter}{mark}1", not trip.is_technical)
+    @credit(trip.team, shooter, if is_made { :made(1) } else { :missed(1) })
     if is_made {
       @score(Score { team: trip.team, scorer: shooter, points: 1, fives: trip.fives })
     }
@@ -274,6 +305,7 @@ fn Simulation.and_one(edit self, scorer: Text) -> Bool {
   on = if shooter is none { "" } else { "{letters[@offense]}{scorer}" }
   ampersand = if @one_in(4) { "&" } else { "" }
   @write_play(defense, "{ampersand}{defender}fx1", "{letters[defense]}{defender}f{on}x1")
+  @credit(defense, defender, :personal_foul)
   not @go_to_the_line(shooter, "1") and @rebound()
 }
 
@@ -292,10 +324,13 @@ fn Simulation.foul_with_basket(edit self) -> Bool {
     "&{letters[defense]}{defender}{kind}{on}{ending}",
   )
 
+  @credit(defense, defender, :personal_foul)
   if award.is_empty() { return true }
   is_made = @go_to_the_line(fouled, award)
   kind == "ff" or (not is_made and @rebound())
 }
+
+// ---- Attacks ----
 
 // The ways that an attack can go. One with twice the weight comes twice as often.
 table Attack     | weight: Int {
@@ -360,6 +395,8 @@ fn Simulation.basket(edit self, matchup: Matchup, value: Int) -> Bool {
   (typed_assist, assist) = if passer == player { ("", "") } else { ("a{passer}", "a{own}{passer}") }
   typed = "{@typed_shooter(player)}+{value}{typed_assist}"
   @write_play(@offense, typed, "{own}{player}+{value}{assist}")
+  @credit(@offense, player, :made(value))
+  if passer != player { @credit(@offense, passer, :assist) }
   @score(Score { team: @offense, scorer: player, points: value, fives: @fives() })
   if @one_in(4) { @and_one(player) } else { @one_in(3) and @foul_with_basket() }
 }
@@ -367,6 +404,7 @@ fn Simulation.basket(edit self, matchup: Matchup, value: Int) -> Bool {
 fn Simulation.miss(edit self, matchup: Matchup, value: Int) -> Bool {
   Matchup { player, own, .. } = matchup
   @write_play(@offense, "{@typed_shooter(player)}m{value}", "{own}{player}m{value}")
+  @credit(@offense, player, :missed(value))
   @rebound()
 }
 
@@ -374,12 +412,16 @@ fn Simulation.block(edit self, matchup: Matchup) -> Bool {
   Matchup { player, defender, own, opposing } = matchup
   typed = "{@typed_shooter(player)}m2b{defender}"
   @write_play(@offense, typed, "{own}{player}m2b{opposing}{defender}")
+  @credit(@offense, player, :missed(2))
+  @credit(@defense(), defender, :block)
   @rebound()
 }
 
 fn Simulation.steal(edit self, matchup: Matchup) -> Bool {
   Matchup { player, defender, own, opposing } = matchup
   @write_play(@offense, "{player}ts{defender}", "{own}{player}ts{opposing}{defender}")
+  @credit(@offense, player, :turnover)
+  @credit(@defense(), defender, :steal)
   @just_got_ball = defender
   false
 }
@@ -387,14 +429,17 @@ fn Simulation.steal(edit self, matchup: Matchup) -> Bool {
 // It's the team's, the player's, or an offensive foul.
 fn Simulation.turnover(edit self, matchup: Matchup) -> Bool {
   Matchup { player, own, .. } = matchup
-  code = ["t", "{player}t", "{player}of"][@rng.below(3)]
-  @write_play(@offense, code, "{own}{code}")
+  (by, kind) = [("", "t"), (player, "t"), (player, "of")][@rng.below(3)]
+  @write_play(@offense, "{by}{kind}", "{own}{by}{kind}")
+  @credit(@offense, by, :turnover)
+  if kind == "of" { @credit(@offense, by, :personal_foul) }
   false
 }
 
 fn Simulation.common_foul(edit self, matchup: Matchup) -> Bool {
   Matchup { defender, opposing, .. } = matchup
   @write_play(@defense(), "{defender}f", "{opposing}{defender}f")
+  @credit(@defense(), defender, :personal_foul)
   true
 }
 
@@ -403,6 +448,7 @@ fn Simulation.shooting_foul(edit self, matchup: Matchup) -> Bool {
   award = ["2", "3", "1+1"][@rng.below(3)]
   typed = "{defender}f{player}x{award}"
   @write_play(@defense(), typed, "{opposing}{defender}f{own}{player}x{award}")
+  @credit(@defense(), defender, :personal_foul)
   not @go_to_the_line(player, award) and @rebound()
 }
 
@@ -411,6 +457,7 @@ fn Simulation.flagrant_foul(edit self, matchup: Matchup) -> Bool {
   Matchup { player, defender, own, opposing } = matchup
   typed = "{@letter_if_shared(@defense(), defender)}{defender}ff{player}"
   @write_play(@defense(), typed, "{opposing}{defender}ff{own}{player}x2")
+  @credit(@defense(), defender, :personal_foul)
   _ = @go_to_the_line(player, "2")
   true
 }
@@ -418,10 +465,13 @@ fn Simulation.flagrant_foul(edit self, matchup: Matchup) -> Bool {
 fn Simulation.take_foul(edit self, matchup: Matchup) -> Bool {
   Matchup { player, defender, own, opposing } = matchup
   @write_play(@defense(), "{defender}kf{player}", "{opposing}{defender}kf{own}{player}x1")
+  @credit(@defense(), defender, :personal_foul)
   trip = Trip { team: @offense, shooter: player, award: "1", fives: @fives(), anyone_shoots: true }
   _ = @free_throws(trip)
   true
 }
+
+// ---- Periods and games ----
 
 fn Simulation.begin_possession(edit self) {
   @possessions.push(@offense)
@@ -435,6 +485,7 @@ fn Simulation.first_play(edit self) -> Bool {
   player = @anyone(@offense)
   typed = "{@letter_if_shared(@offense, player)}{player}m2"
   @write_play(@offense, typed, "{letters[@offense]}{player}m2")
+  @credit(@offense, player, :missed(2))
   @rebound()
 }
 
@@ -461,6 +512,7 @@ fn Simulation.play_period(edit self, number: Int) {
     @begin_possession()
     player = @anyone(@offense)
     @write_play(@offense, "{player}m3", "{letters[@offense]}{player}m3")
+    @credit(@offense, player, :missed(3))
   }
 
   _ = @maybe_mark_clock()
@@ -476,6 +528,8 @@ fn simulate_game(seed: u64) -> Simulation {
   for number in 1..=4 + overtimes { played.play_period(number) }
   played
 }
+
+// ---- What the program should print ----
 
 fn Simulation.points_where(self, counts: fn(Score) -> Bool) -> Int {
   @scores.filter(counts).sum(score => score.points)
@@ -517,15 +571,16 @@ fn Simulation.expected_box(self, team: Int) -> Text {
   for number in rosters[team] {
     sums = @sums_for(team, five => five.words().has(number))
     points = @points_where(score => score.team == team and score.scorer == number)
-    counts = @expected_counts(team, [number]).join(" ")
+    counts = @expected_counts(team, [number]).cells()
     text.add(" #{number} {as_clock(sums.tenths)} {points} {counts} {sums.margin()}")
     total_tenths += sums.tenths
   }
 
   unnamed = @expected_counts(team, [""])
-  text.add(" Team - - - - - {unnamed[3]} {unnamed[4]} - - - {unnamed[8]} - {unnamed[10]} -")
+  text.add(" Team - - - - - {unnamed.offensive_rebounds} {unnamed.defensive_rebounds}")
+  text.add(" - - - {unnamed.turnovers} - {unnamed.technical_fouls} -")
   total = @sums_for(team, _ => true)
-  all_counts = @expected_counts(team, rosters[team] + [""]).join(" ")
+  all_counts = @expected_counts(team, rosters[team] + [""]).cells()
   text.add(" Total {as_clock(total_tenths)} {total.scored} {all_counts} {total.margin()}")
 
   text.add(" Lineup Min Off Def Scored Allowed ORtg DRtg Net")
@@ -537,33 +592,50 @@ fn Simulation.expected_box(self, team: Int) -> Text {
   "{text} Total {total.cells()}"
 }
 
-// Returns the cells from FG to TF for these numbers together. An empty number is the team's.
-fn Simulation.expected_counts(self, team: Int, numbers: [Text]) -> List<Text> {
-  players = numbers.map(number => "{letters[team]}{number}")
-  actions = players.flat_map(player => @spelled_out.filter_map(code => {
-    "{try code.trim_prefix("&").strip_prefix(player)}."
-  }))
+// The columns from FG to TF. Shots are written as made-attempted.
+data Counts {
+  field_goals: Text,
+  threes: Text,
+  free_throws: Text,
+  offensive_rebounds: Int,
+  defensive_rebounds: Int,
+  assists: Int,
+  steals: Int,
+  blocks: Int,
+  turnovers: Int,
+  personal_fouls: Int,
+  technical_fouls: Int,
+}
 
-  var cells = List<Text>()
-  for values in ["23", "3", "1"] {
-    made = actions.count(action => action[0] == '+' and values.has(action[1]))
-    missed = actions.count(action => action[0] == 'm' and values.has(action[1]))
-    cells.push("{made}-{made + missed}")
+fn Counts.cells(self) -> Text {
+  "{@field_goals} {@threes} {@free_throws} {@offensive_rebounds} {@defensive_rebounds}"
+    + " {@assists} {@steals} {@blocks} {@turnovers} {@personal_fouls} {@technical_fouls}"
+}
+
+// Counts what these numbers did together.
+fn Simulation.expected_counts(self, team: Int, numbers: [Text]) -> Counts {
+  deeds = @credits.filter(it => it.team == team and numbers.has(it.number)).map(it => it.deed)
+  Counts {
+    field_goals: shots_worth([2, 3], deeds),
+    threes: shots_worth([3], deeds),
+    free_throws: shots_worth([1], deeds),
+    offensive_rebounds: times(:rebound(is_offensive: true), deeds),
+    defensive_rebounds: times(:rebound(is_offensive: false), deeds),
+    assists: times(:assist, deeds),
+    steals: times(:steal, deeds),
+    blocks: times(:block, deeds),
+    turnovers: times(:turnover, deeds),
+    personal_fouls: times(:personal_foul, deeds),
+    technical_fouls: times(:technical_foul, deeds),
   }
+}
 
-  for is_offensive in [true, false] {
-    cells.push("{@rebounds.count(it => players.has(it.0) and it.1 == is_offensive)}")
-  }
+fn times(deed: Deed, deeds: [Deed]) -> Int { deeds.count(it => it == deed) }
 
-  for marker in ["a", "s", "b"] {
-    cells.push("{@spelled_out.count(code => players.any(it => code.ends_with("{marker}{it}")))}")
-  }
-
-  for kinds in ["t. ts of", "f kf of", "tf"] {
-    cells.push("{actions.count(action => kinds.words().any(kind => action.starts_with(kind)))}")
-  }
-
-  cells
+fn shots_worth(values: [Int], deeds: [Deed]) -> Text {
+  made = values.sum(points => times(:made(points), deeds))
+  missed = values.sum(points => times(:missed(points), deeds))
+  "{made}-{made + missed}"
 }
 
 data Sums { tenths: Int, offense: Int, defense: Int, scored: Int, allowed: Int }
@@ -605,6 +677,8 @@ fn per_thousand(points: Int, possessions: Int) -> Int? {
 }
 
 fn as_decimal(tenths: Int) -> Text { (F64(tenths) / 10.0).to_fixed(1) }
+
+// ---- Comparing that with what it does print ----
 
 fn single_spaced(text: Str) -> Text { text.words().list().join(" ") }
 
