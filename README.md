@@ -1,15 +1,9 @@
 # Courtside Possession Codes
 
-`courtside` expands a basketball analyst's few keystrokes per play into a full account. It infers the team from who has the ball, follows free throws and divides the game into possessions. It prints the plays in words, the same plays in fully explicit codes, the points of each player and each lineup, and a box score with minutes and lineup ratings.
+An analyst who watches a basketball game live has time for only a few keystrokes per play, such as `23m3 r11 11+2a4` for a missed three, a rebound and an assisted basket. `courtside` expands those into a full account. It infers the team from who has the ball, follows free throws and divides the game into possessions.
 
-    stet build                                       # writes tmp/main
-    tmp/main examples/hawks-owls.txt                 # the whole account
-    tmp/main --only points < examples/hawks-owls.txt # or --only plays, codes or box
-
-It exits with 1 for a mistake in the game, 2 for a wrong option or a file that can't be read, and 3 if the account couldn't be written. A closed pipe ends it with 141.
-
-## A game file
-Two rosters come first, under different team names, and the first five players on each start. Play begins at `q1`. Codes are separated by spaces or lines, and `#` starts a comment, as in `#late` or `# 2 fouls on #23`. Write numbers without it: a line whose first `#` is directly followed by a digit is refused, even `home Team #1`.
+## Running it
+A game is a text file with two rosters and then the codes. This one is examples/first-minute.txt:
 
     home Hawks
     23 Okafor
@@ -27,7 +21,12 @@ Two rosters come first, under different team names, and the first five players o
 
     q1 @10:00 j32 23m3 r11 11+2a4 @9:21 23+3
 
-With `--only plays`, that prints:
+From the project's top, build the program and ask for that game's plays:
+
+    stet build
+    tmp/main examples/first-minute.txt --only plays
+
+It prints:
 
     Hawks (home) against Owls
 
@@ -39,7 +38,25 @@ With `--only plays`, that prints:
                        2-0    Hawks  Reyes #11 makes a two, assisted by Diaz #4
     2 Owls      9:21   2-3    Owls   Berg #23 makes a three
 
-**Each player needs a line of their own, so a player's name can't have a digit from 0 to 9.** That catches `4 Diaz  5 Lin`, and plays that were joined onto the last name. A team's name may have digits, as in `76ers`, so a player on the team's line goes unnoticed. So does `05` typed for `5`, since those are different numbers, and so do plays that were joined onto a comment.
+Both teams have a 23. The last basket is Berg's, because the Owls had the ball by then.
+
+Without `--only`, it prints all four parts of the account:
+
+| Part | What it has |
+|-|-|
+| `plays` | It describes each play in words, beside its possession, the clock and the score. |
+| `codes` | It repeats the codes with every team and player spelled out. This part is itself a game file. |
+| `points` | It gives each player's points, and the points that each lineup scored and allowed. |
+| `box` | It gives the box score, with minutes and lineup ratings. |
+
+If you name no file, it reads standard input. There's a longer game to try in examples/hawks-owls.txt.
+
+If the game has a mistake, the command says where and why, prints no account, and exits with 1. It exits with 2 for a wrong option or a file that can't be read, with 3 if the account couldn't be written, and with 141 if its output is a pipe that was closed.
+
+## Writing a game
+The two rosters come first, under different team names, and the first five players on each start. Each player needs a line of their own. A player's name is optional, and can't have a digit from 0 to 9, though a team's name can.
+
+Play begins at `q1`. Codes are separated by spaces or lines, and may be in either case. A `#` starts a comment, as in `#late` or `# 2 fouls on #23`. Write numbers without it, since a line whose first `#` is directly followed by a digit is refused, even `home Team #1`.
 
 | Code | Meaning |
 |-|-|
@@ -65,16 +82,16 @@ With `--only plays`, that prints:
 
 **After a basket, a personal foul with neither `&` nor `x1` is the scoring team's,** since the other team has the ball by then. If both teams have a 5 and a 23, `11+2 5f23x2 + +` makes it 2-2, and `11+2 &5f23x2 + +` makes it 4-0. If a refused code would be accepted with `&` in front, the refusal offers that.
 
-Any number can have `h` (home) or `v` (visitors) in front. You need that only if both teams could have made the play, and the command tells you when:
+Any number can have `h` (home) or `v` (visitors) in front. You need that only if both teams could have made the play, and the command tells you when. With the rosters above, `q1 j32 11m2 r5` is refused like this:
 
-    courtside: line 15, code 5 (r5): it could be either team, so write rh5 for Hawks or rv5 for Owls
+    courtside: line 15, code 4 (r5): it could be either team, so write rh5 for Hawks or rv5 for Owls
 
-A technical foul also needs its letter if the number is on one team's court and the other's bench. With only the Owls' 12 on court, the choice for `12tf` is `htfx1` or `v12tfx1`. Other plays ignore the other team's bench.
+A technical foul also needs its letter if the number is on one team's court and the other's bench. If both teams have a 12 and only the visitors' is on court, the choice for `12tf` is `htfx1` or `v12tfx1`.
 
-The explicit codes are themselves a game file. NOTES.md has the finer rules.
+NOTES.md has the finer rules.
 
-## The box score
-With `--only box`, the game above prints this, and then the same for the Owls:
+## Reading the box score
+For the same game, `tmp/main examples/first-minute.txt --only box` prints this, and then the same tables for the Owls:
 
     Hawks: 2 points in 1 possession
 
@@ -107,62 +124,68 @@ The Team row has the rebounds, turnovers and technical fouls that name no player
 | A lineup's | Meaning |
 |-|-|
 | Min | time on court together |
-| Off, Def | the team's possessions and the opponent's. Each goes to the five credited with its last play other than a rebound |
-| Scored, Allowed | points, as in the points part, including technical free throws |
+| Off, Def | the team's possessions and the opponent's. Each goes to the five credited with its last play other than a rebound, whichever team made that play |
+| Scored, Allowed | points, as in the points part. A free throw, even a technical one, counts for the five at the foul |
 | ORtg, DRtg | Scored per 100 Off, and Allowed per 100 Def, with halves rounded up. With no such possessions, it's `-` |
 | Net | ORtg less DRtg, as they're printed, or `-` if either is |
 
 A five is listed if it has any time or a play, and most minutes come first. Total has the team's sums, and the ratings of those sums.
 
-The columns are only as good as the codes:
-- **For true minutes, open each period with a mark, put one before each substitution, and end with `@0:00`.** The time between two marks goes to the five on court at the later one, so a lineup change happens at the latest mark before it. Time before a period's first mark is nobody's. A period that another follows runs on to 0:00, but the file's last one stops at its last mark.
-- **For a shooter fouled on a miss, write only the foul.** Every recorded miss is an attempt, even if a foul follows.
+**For true minutes, open each period with a mark, put one before each substitution, and end with `@0:00`.** The time between two marks goes to the five on court at the later one. Time before a period's first mark is nobody's. A period that another follows runs on to 0:00, but the file's last one stops at its last mark.
+
+## Limits
+The account is only as good as the codes. These examples use the rosters above.
+- **There's no code for a double foul, a free throw that's never shot, or a timeout.** With shared numbers, `5f23 23f5` charges both fouls to the defense.
+- **Only the first mistake is named, and a missed play may not be noticed at all.** One missed play can swap the teams of later baskets by shared numbers: `j32 23t 5+2 23+3` is 3-2, and 2-3 without the `23t`.
+- **A period's first mark is taken on trust, and a lineup change with no mark before it moves minutes.** `@100:00` for `@10:00` gives the five on court 90 more minutes, and a lineup change is taken to happen at the latest mark before it.
+- **A miss that's typed before a foul on its shooter is an attempt.** For a shooter who's fouled on a miss, write only the foul.
+- **A flagrant foul that came with a basket can be accepted without its `&`.** It then gives each team one more possession, as `j32 11+2 7ff11 + +` does.
+- **Team fouls, the bonus and fouling out aren't tracked,** since they differ between leagues. You say how many free throws a foul gives.
+- **Some slips in a roster go unnoticed.** A player on the team's line becomes part of its name, `05` is a different number from `5`, and plays that were joined onto a comment are lost.
 - **A rating over a few possessions says little.** A possession is never split, so one five can have its points while the next has the possession. Technical free throws add points with no possession at all.
 
 ## What's proved
-The proofs hold the program to the rules of play, which are written out separately in src/rules.stet. They leave a gap at each end, which all of the rules below share:
-- **Reading.** They start from what a code or a mark was read as. That `23m3` is read as a missed three by 23 is only tested.
-- **Printing.** They stop at the numbers in each table's rows. That each row has the right name beside it, and that the tables are then printed, is only tested.
+These promises are proved for every game:
+- **A shared number is never guessed.** A code is accepted only if the rules of play allow it for exactly one team, and a team letter is never overruled.
+- **The plays are the ones that you typed.** There's one for each code, in the same order, and only a shooter or a fouled player who was left out is filled in.
+- **Nobody plays from the bench, and nobody tries a field goal or turns the ball over while the other team has it.**
+- **An offensive rebound continues the same possession.**
+- **Free throws go to the team that was fouled,** which gets just those that the foul gave. They count for the fives that were on court at the foul.
+- **Player points and lineup points each add up to the team's score,** and no point goes to the wrong player or the wrong five.
+- **No time or possession is lost or counted twice.** Each team's lineups' minutes add up to the time that the marks cover, and its players' to five times that. Each possession counts for exactly one lineup of each team.
 
-Reading a code or a mark can't crash the program, and nor can working out a code's play, short of 2^63 possessions. That nothing else crashes it is only tested.
+The proofs start from what each code or mark was read as, and they stop at the numbers in each table's rows. That `23m3` is read as a missed three by 23 is only tested, and so is printing those rows with the right names and headings.
 
-For any code, in any state of play:
-- **Whose play it is.** A code with no team letter is accepted exactly when the rules allow it for one team and not the other, unless it's a technical foul on a number that's on a bench. One with a letter is accepted exactly when they allow it for that team. A shared number is never guessed: with no letter, a code is refused if neither its numbers nor the ball tell the teams apart. That covers rebounds, jump balls, fouls over a loose ball, flagrant fouls with no `&`, technical fouls, substitutions, new lineups and a period's first play. A technical foul with no letter is never charged to a number that both rosters have.
-- **What a refusal offers.** If a code could be either team's, each of the two plays offered would be accepted, with its team and players spelled out. Writing those as codes in the message is only tested, and so is offering `&`.
-- **It's the play that was typed:** the same kind, players, value and award, made or missed. The only players filled in are a shooter who was left out, and the scorer as the one fouled on an and-one. An `&` is kept, except with `x1`. Spelling out the team and those players would give the same play.
-- **A field goal with no number** is only ever credited to the player who got a rebound, a steal or a jump ball in the play just before it, in the same period. Only clock marks and lineup changes may come in between. That player is on court, and doesn't have the assist. It's never read as a free throw, with or without a team letter, and it's refused while one is due.
-- **Fouls around a score.** A foul with `&` is accepted only just after a score. It's charged to the team that was scored on, it's in that score's possession, and the team that scored has the ball again, for its free throws if there are any. A take foul is never charged to the team with the ball, even just after a basket.
-- **Who is on court.** Every player who shoots, assists, blocks, rebounds, steals, fouls, is fouled, loses the ball or gets a jump ball is on court for the right team. A lineup is always five different numbers from the roster, starting with the first five. Only a substitution or a new lineup changes it, and just as the code says.
-- **Who has the ball.** Nobody tries a field goal or turns the ball over while the other team has it, or while it's loose after a miss. A basket, a turnover or a foul gives it to the other team, and a rebound or a jump ball to the team that got it. A technical foul and its free throws leave it alone. The last free throw for a personal foul counts as a basket or a miss, and after a flagrant foul's or a take foul's the shooters keep the ball. Nobody has it when a period begins.
-- **Possessions.** An offensive rebound stays in the possession of the miss and leaves that team with the ball, and no new possession begins while they hold it in that period. An and-one is in its basket's possession, and technical fouls, their free throws and lineup changes are in none.
-- **Free throws.** The team that was fouled gets just as many as the foul gave, except that a one-and-one ends if its first misses. Technical ones come first, in the order of their fouls. If the shooter is known and still on court, nobody else may take them, except after a take foul or a technical foul. They count for the lineups that were on court at the foul. While one is due, only free throws, lineup changes and technical fouls are accepted, and the period can't end.
+Finer points are proved too:
+- A field goal with no number goes only to the player who just got the ball, and is never taken for a free throw.
+- A foul with `&` is charged to the team that was scored on, and a technical foul with no letter is never charged to a number that both rosters have.
+- When a code could be either team's, both of the plays that are offered would be accepted.
+- No accepted file has a digit directly after a line's first `#`.
+- The score beside a basket is the whole game's so far, and the players' +/- add up to five times the team's margin.
+- Reading a code or a mark can't crash the program, and nor can working out a code's play, short of 2^63 possessions.
 
-For a whole file:
-- The game has one play for each code, in the same order, from the line where play begins. Splitting the file into lines, and finding that one, are only tested.
-- Every code and period goes through the rules above, in the state of play that the words before it left. If a file is UTF-8 text and its rosters and marks are accepted, it's refused only for a number written with `#`, a word that can't be read as a code, or a code that those rules refuse.
-- No line of a file that's accepted has a digit directly after its first `#`.
-- A team's score is the worth of its made shots and free throws. Each player has just the points that they shot, and each lineup just those of the plays credited to it. The same five are always one lineup.
-- In the points part, a team's players' points add up to its score, and so do its lineups'. The points that its lineups allowed add up to the other team's score. Every scorer is on the roster.
-- The play-by-play has every period in order, with one row for each play, and the score beside a basket is the whole game's so far.
+`stet prove --list-claims` lists every claim in its exact words.
 
-For the box score:
-- **No time is lost or counted twice.** The marks cover each period from its first mark to 0:00, except that the file's last period stops at its last mark. The time after a mark goes to the five on court at the next mark, or at the period's end. Each team's lineups' minutes add up to the time covered, and its players' to five times that. Writing a time like the clock is only tested.
-- **Each possession counts for exactly one lineup of each team,** the one credited with its last play other than a rebound. Every possession has such a play.
-- **Players' points add up to the team's score, and their +/- to five times its margin.** Each player's row has their own points, and the minutes and margin of the lineups that they were in. Each lineup's row has its own Min, Off, Def, Scored and Allowed, and those add up to the Total row.
-- A rating is worked out to the nearest tenth, with halves rounded up, and it's left out only when there are no possessions. Which columns it's worked out from, and how it's printed, are only tested.
-
-## What's checked as it runs
-A foul can only give a number of free throws that its kind allows, only a personal or flagrant foul can have an `&`, and a technical foul names nobody as fouled. A player's name can't have a digit.
+A few rules are checked as the program runs. A player's name can't have a digit, and a foul can only have the free throws, the `&` and the fouled player that its kind allows.
 
 ## What's only tested
-- The rest of reading a word as a code, and reading the rosters and the marks, including that the teams' names differ, that periods come in order, and that the clock is under 1000 minutes and runs down.
-- The rest of what's printed: descriptions, names and labels, the possession and clock columns, the points part's +/-, each team's heading with its count of possessions, the tables' layout, the reasons for refusals and which mistake is named first. So is which lineups are listed when they have no points, and in what order.
-- The box score's columns from FG to TF, its Team row, and Net.
-- That the explicit codes, as text, read back as the same game.
+- Reading is only tested. That covers splitting the file into lines, the rosters, the spelling of codes and marks, and the checks that periods come in order and that the clock runs down.
+- Wording and layout are only tested. That covers the descriptions, the possession and clock columns, each team's heading, how a time is written, and the order of the lineups and which are listed when they have no points.
+- The reasons for refusals are only tested, and so are which mistake is named first, the spelling of the codes that are offered, and the offer of `&`.
+- The box score's columns from FG to TF, its Team row, Net and the points part's +/- are only tested. A rating's rounding is proved, but which columns it's worked out from is only tested.
+- It's only tested that the explicit codes read back as the same game, and that nothing else crashes the program.
 
-Besides examples, the tests:
-- end a game's lines with every kind of line break, with and without comments.
-- spell each kind of code, with and without team letters.
-- play out random games whose truth is known, write them in the shortest codes, and compare the explicit codes, possessions, clock, running score, points and every cell of the box score. These have overtimes, held balls, field goals with no number, fouls that come with a basket, take fouls, shared technical free throws, technical fouls while a free throw is due or a miss is loose, and shooters who leave the court.
-- follow the advice in random codes' refusals, and check that `&` is offered just when it would be accepted.
-- build games from whichever random codes are accepted, and read their explicit codes back in.
+Besides examples, the tests play out random games whose truth is known, write them in the shortest codes, and compare the explicit codes, the possessions and every number in the account. They also type codes at random, follow the advice in the refusals, and read the accepted games back from their explicit codes.
+
+## Finding your way in the code
+`stet prove --thorough` checks the proofs, and `stet test --thorough --scripts` runs the tests. The files below are in src/.
+
+| Job | Where it's done |
+|-|-|
+| Reading a file | game_file.stet splits it into lines and words, which rosters.stet, marks.stet and codes.stet read. |
+| Working out a play | court.stet decides whose it is, and refusals.stet words the reason if it can't. |
+| Stating the rules of play | The claims on `Court.play` are grouped by rule. promises.stet and rules.stet spell them out, apart from the code that they check. |
+| Keeping the record | game.stet holds each period's plays and time. |
+| Adding up | points.stet, lineup_stats.stet and tallies.stet count from that record. |
+| Printing | narrative.stet, explicit.stet, points_report.stet and box_report.stet each write one part, and the last two share tables.stet. |
+| Testing | x.tests tests x.stet, and samples.tests has what the tests share. accounts/ runs the whole command, and simulated_games.tests and random_codes.tests have the random games. |
