@@ -114,6 +114,7 @@ fn Entry.as_play(self) -> Play? {
   if self is :play(play) { play } else { none }
 }
 
+// Adds a code or a mark. A new game has no period to put it in, so the first word has to start one.
 pub fn Game.add(edit self, word: Str) {
   // A code adds its play to the end of the game, and a mark adds none.
   spec before = plays_in(old @periods)
