@@ -147,7 +147,7 @@ The account is only as good as the codes. These examples use the rosters above.
 ## What's proved
 These promises are proved for every game:
 - **A shared number is never guessed.** A code is accepted only if the rules of play allow it for exactly one team, and a team letter is never overruled.
-- **The plays are the ones that you typed.** There's one for each code, in the same order, and only a shooter or a fouled player who was left out is filled in.
+- **The plays are the ones that you typed.** There's one for each code, in the same order, and the only players who are filled in are a shooter who was left out and the scorer who was fouled on an and-one.
 - **Nobody plays from the bench, and nobody tries a field goal or turns the ball over while the other team has it.**
 - **An offensive rebound continues the same possession.**
 - **Free throws go to the team that was fouled,** which gets just those that the foul gave. They count for the fives that were on court at the foul.
@@ -169,7 +169,7 @@ Finer points are proved too:
 A few rules are checked as the program runs. A player's name can't have a digit, and a foul can only have the free throws, the `&` and the fouled player that its kind allows.
 
 ## What's only tested
-- Reading is only tested. That covers splitting the file into lines, the rosters, the spelling of codes and marks, and the checks that periods come in order and that the clock runs down.
+- Reading is only tested. That covers splitting the file into lines, finding the line where play begins, the rosters, the spelling of codes and marks, and the checks that periods come in order and that the clock runs down.
 - Wording and layout are only tested. That covers the descriptions, the possession and clock columns, each team's heading, how a time is written, and the order of the lineups and which are listed when they have no points.
 - The reasons for refusals are only tested, and so are which mistake is named first, the spelling of the codes that are offered, and the offer of `&`.
 - The box score's columns from FG to TF, its Team row, Net and the points part's +/- are only tested. A rating's rounding is proved, but which columns it's worked out from is only tested.
