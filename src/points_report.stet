@@ -85,6 +85,8 @@ fn lineup_rows(lineups: Map<Lineup, LineupStats>, roster: Roster) -> List<List<T
   }
 
   rows.push(lineup_row("Total", sum_of(lineups.values())))
+
+  // Each column of points lists the lineups' own, so it has their sum.
   spec body = rows[1..rows.size - 1]
   prove body.map(row => number_in(row, 1)) == lineups.values().map(it => it.scored)
   prove body.map(row => number_in(row, 2)) == lineups.values().map(it => it.allowed)
