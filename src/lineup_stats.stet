@@ -206,7 +206,8 @@ fn add(edit lineups: Map<Lineup, LineupStats>, five: Lineup, more: LineupStats) 
     other == five or lineups.get(other) == (old lineups).get(other)
   }
 
-  lineups[five] = (lineups.get(five) else LineupStats {}).plus(more)
+  edit stats = lineups.get_or_insert(five, LineupStats {})
+  stats = stats.plus(more)
 }
 
 fn LineupStats.plus(self, more: LineupStats) -> LineupStats {
